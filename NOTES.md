@@ -1,0 +1,19 @@
+# Notes
+
+## Open questions
+- **What counts as spending toward a threshold?** The spec doesn't say. Here it's the shelf price of
+  the kept items, before deals, so using a deal never costs a customer a threshold discount.
+- **Does spending exactly the threshold count?** The spec says "above", so it doesn't.
+- **What if the payment isn't the order's cheapest price?** The spec's formula is followed as it
+  stands. An overcharge comes back with the first refund, and an underpayment (a coupon that isn't
+  among the promotions, say) is taken out of it.
+
+## Rules that must always hold
+1. I get back, in total, what I paid minus the price of what I keep: never less than nothing, and
+   never more than I paid.
+2. If I return everything, I get back every cent.
+3. The same returns end at the same total, in any order and over any number of visits.
+4. If earlier refunds were too generous, I owe back exactly the difference.
+5. What I keep is charged at the cheapest price that the original promotions allow.
+6. No item counts toward two deals, and a deal only counts when all of its items are kept.
+7. Nobody can return an item that they didn't buy, or return it twice.
