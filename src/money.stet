@@ -1,0 +1,9 @@
+// Money is exact, in cents.
+
+pub type Money = Decimal(2)
+
+// A trillion. The bound is only there to keep sums far from overflowing.
+pub const max_amount: Money = 1_000_000_000_000
+
+// A price or a payment.
+pub type Amount = Money where 0 <= it <= max_amount

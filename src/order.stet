@@ -1,0 +1,64 @@
+// What was bought, and what's left of it after returns.
+import ./money { Amount, Money }
+
+pub const max_quantity = 1_000_000
+
+pub type Sku = Text where not it.is_empty(), "can't be empty"
+pub type Count = Int where 0 <= it <= max_quantity
+pub type Quantity = Int where 1 <= it <= max_quantity
+
+// Some units of one product, each at the shelf price.
+pub data Line { sku: Sku, price: Amount, quantity: Count = 1 }
+
+// Some units of one product that came back.
+pub data Item { sku: Sku, quantity: Quantity = 1 }
+
+pub type ReturnError = not_in_order(sku: Text) | too_many(sku: Text, bought: Int, returned: Int)
+
+// The price with no promotions, or none if that's too large to be an Amount.
+pub fn shelf_total(lines: [Line]) -> Amount? {
+  claim if result is some(total) { total == lines.sum(line => line.price * line.quantity) }
+
+  var total: Amount = 0
+  for line in lines {
+    cost = try line.price.units.checked_mul(line.quantity)
+    total = try Amount.of(try Money.units(cost).checked_add(total))
+  }
+
+  total
+}
+
+pub spec fn units_of(items: [Item], sku: Str) -> Int {
+  items.sum(item => if item.sku == sku { item.quantity } else { 0 })
+}
+
+// Whether every item was bought, and no more of it came back than was bought.
+pub spec fn can_return(order: [Line], items: [Item]) -> Bool {
+  every item in items { order.any(line => line.sku == item.sku) }
+    and every line in order { units_of(items, line.sku) <= line.quantity }
+}
+
+// Returns the order's lines, less the returned items. A line with nothing left has a quantity of 0.
+pub fn kept_lines(order: [Line], returned: [Item]) -> List<Line> {
+  claim succeeds == can_return(order, returned)
+  claim if succeeds {
+    result.size == order.size and every at, line in order {
+      result[at].sku == line.sku
+        and result[at].price == line.price
+        and result[at].quantity == line.quantity - units_of(returned, line.sku)
+    }
+  }
+
+  for item in returned {
+    if not order.any(line => line.sku == item.sku) { fail ReturnError.not_in_order(item.sku) }
+  }
+
+  var kept = List<Line>()
+  for line in order {
+    count = returned.sum(item => if item.sku == line.sku { item.quantity } else { 0 })
+    if count > line.quantity { fail ReturnError.too_many(line.sku, line.quantity, count) }
+    kept.push(Line { ..line, quantity: line.quantity - count })
+  }
+
+  kept
+}
