@@ -1,0 +1,77 @@
+// Settles a visit. The total refund is worked out afresh from what's kept, and never from earlier
+// refunds, which is why the order of the returns can't matter.
+import ./money { Amount, Money }
+import ./order { Item, Line, can_return, kept_lines, units_of }
+import ./pricing { Pricing, price }
+import ./sale { Sale, net_refund }
+
+pub data Settlement {
+  kept: List<Line>,
+  pricing: Pricing,      // of what's kept
+  total_refund: Amount,  // over all visits, including this one
+  refunded_earlier: Money,
+  refund_now: Money,  // negative if the customer owes money back
+}
+
+// All that has come back, on earlier visits and on this one.
+fn all_returned(sale: Sale, returning: [Item]) -> List<Item> {
+  sale.returns.flat_map(visit => visit.items) + returning
+}
+
+pub fn settle(sale: Sale, returning: [Item]) -> Settlement {
+  // A return is refused if, and only if, it has items that the customer doesn't hold.
+  claim succeeds == can_return(sale.order, all_returned(sale, returning))
+
+  // The total refund is the payment less the price of what's kept, or nothing if that costs more.
+  claim if succeeds {
+    result.kept == kept_lines(sale.order, all_returned(sale, returning))
+      and result.pricing == price(result.kept)
+      and result.total_refund == max(sale.paid - result.pricing.total, 0)
+  }
+
+  // This visit makes up the difference from what has changed hands, in either direction.
+  claim if succeeds {
+    result.refunded_earlier == sale.returns.sum(visit => visit.refunded)
+      and result.refunded_earlier + result.refund_now == result.total_refund
+  }
+
+  // Whatever happened on earlier visits, the store never ends up giving back more than it took,
+  // and the customer never ends up paying more than they first did.
+  claim if succeeds {
+    0 <= sale.returns.sum(visit => visit.refunded) + result.refund_now <= sale.paid
+  }
+
+  // A customer who has brought everything back has had every cent back.
+  claim if succeeds and is_all_back(sale.order, all_returned(sale, returning)) {
+    sale.returns.sum(visit => visit.refunded) + result.refund_now == sale.paid
+  }
+
+  kept = kept_lines(sale.order, all_returned(sale, returning))
+  pricing = price(kept)
+  total_refund: Amount = max(sale.paid - pricing.total, 0)
+  refunded_earlier = net_refund(sale.returns) else panic("Visits has this as its rule")
+  Settlement {
+    kept,
+    pricing,
+    total_refund,
+    refunded_earlier,
+    refund_now: total_refund - refunded_earlier,
+  }
+}
+
+spec fn is_all_back(order: [Line], returned: [Item]) -> Bool {
+  every line in order { units_of(returned, line.sku) == line.quantity }
+}
+
+// Two histories of one sale end at the same total if they bring back as many of each product,
+// whatever their order, their visits and the amounts that were refunded on the way.
+pub proof fn only_the_items_matter(a: Sale, last_of_a: [Item], b: Sale, last_of_b: [Item]) {
+  require b == Sale { ..a, returns: b.returns }
+  require every line in a.order {
+    units_of(all_returned(a, last_of_a), line.sku) == units_of(all_returned(b, last_of_b), line.sku)
+  }
+
+  claim if settle(a, last_of_a) returns first and settle(b, last_of_b) returns second {
+    first.total_refund == second.total_refund
+  }
+}

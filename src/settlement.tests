@@ -1,0 +1,31 @@
+import ./sale { Visit }
+
+const shirt = Item { sku: "shirt" }
+
+fn three_shirts(paid: Amount, take returns: List<Visit> = []) -> Sale {
+  Sale { order: [Line { sku: "shirt", price: 20, quantity: 3 }], paid, returns }
+}
+
+test "with no promotions, an item is refunded at its shelf price" {
+  expect settle(three_shirts(60), [shirt]).refund_now == 20
+}
+
+test "earlier refunds are taken off" {
+  settlement = settle(three_shirts(60, [Visit { items: [shirt], refunded: 20 }]), [shirt])
+  expect settlement.total_refund == 40
+  expect settlement.refund_now == 20
+}
+
+test "an earlier refund that was too large is owed back" {
+  expect settle(three_shirts(60, [Visit { items: [shirt], refunded: 25 }]), []).refund_now == -5
+}
+
+test "the total refund stops at zero, and at the payment" {
+  expect settle(three_shirts(30), [shirt]).total_refund == 0
+  expect settle(three_shirts(30), [shirt, shirt, shirt]).total_refund == 30
+}
+
+test "what came back on an earlier visit can't come back again" {
+  sale = three_shirts(60, [Visit { items: [shirt, shirt], refunded: 40 }])
+  expect settle(sale, [shirt, shirt]) fails :too_many("shirt", 3, 4)
+}
