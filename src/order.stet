@@ -3,7 +3,10 @@ import ./money { Amount, Money }
 
 pub const max_quantity = 1_000_000
 
-pub type Sku = Text where not it.is_empty(), "can't be empty"
+pub type Sku = Text
+  where not it.is_empty(), "can't be empty",
+    not it.chars.any(c => c.is_unsafe_to_print()), "can't have control characters"
+
 pub type Count = Int where 0 <= it <= max_quantity
 pub type Quantity = Int where 1 <= it <= max_quantity
 
@@ -14,6 +17,13 @@ pub data Line { sku: Sku, price: Amount, quantity: Count = 1 }
 pub data Item { sku: Sku, quantity: Quantity = 1 }
 
 pub type ReturnError = not_in_order(sku: Text) | too_many(sku: Text, bought: Int, returned: Int)
+
+// Reads an item as a clerk types it: "shirt", or "shirt=2".
+pub fn parse_item(text: Str) -> Item? {
+  (sku, digits) = text.cut_last('=')
+  quantity = try (digits else "1").parse_digits(10)
+  Item { sku: try Sku.of(sku), quantity: try Quantity.of(quantity) }
+}
 
 // The price with no promotions, or none if that's too large to be an Amount.
 pub fn shelf_total(lines: [Line]) -> Amount? {

@@ -29,3 +29,10 @@ test "the shelf total is exact, or none if it's too large" {
   expect shelf_total([dearest, Line { sku: "rope", price: 0.01 }]) is none
   expect shelf_total([Line { ..dearest, quantity: max_quantity }]) is none
 }
+
+test "an item is typed as a sku, with or without a quantity" {
+  expect parse_item("shirt") == Item { sku: "shirt", quantity: 1 }
+  expect parse_item("blue shirt=12") == Item { sku: "blue shirt", quantity: 12 }
+  expect parse_item("size=9=1") == Item { sku: "size=9", quantity: 1 }
+  expect parse_item(each("", "=2", "a=", "a=0", "a=-1", "a=1.5", "a=1000001", "a\n")) is none
+}

@@ -1,8 +1,9 @@
-// All that's known about a sale before this visit.
+// All that's known about a sale before this visit. These types are the sale file's format.
+import json { Json }
 import ./money { Amount, Money, Refund }
 import ./order { Item, Line, shelf_total }
 
-pub data Sale { order: Order, paid: Amount, returns: Visits = [] }
+pub data Sale is Json { order: Order, paid: Amount, returns: Visits = [] }
 
 pub type Order = List<Line>
   where has_distinct_skus(it), "lists a sku twice: give it one line, with a quantity",
@@ -10,19 +11,21 @@ pub type Order = List<Line>
 
 // An earlier return. `refunded` is the money that really changed hands, which needn't be what this
 // program said.
-pub data Visit { items: List<Item>, refunded: Refund }
+pub data Visit is Json { items: List<Item>, refunded: Refund }
 
-pub type Visits = List<Visit> where net_refund(it) is not none, "add up to more than a trillion"
+// A sum below zero is most likely a wrong sign, which could pay out more than the whole payment.
+pub type Visits = List<Visit>
+  where net_refund(it) is not none, "must have refunds that add up to between 0 and a trillion"
 
 fn has_distinct_skus(lines: [Line]) -> Bool {
   Set.of(lines.map(line => line.sku)).size == lines.size
 }
 
-// What the customer has had back, less what they've repaid, or none if that's too large.
-pub fn net_refund(visits: [Visit]) -> Refund? {
+// What the customer has had back, less what they've repaid, or none if that isn't an Amount.
+pub fn net_refund(visits: [Visit]) -> Amount? {
   claim if result is some(net) { net == visits.sum(visit => visit.refunded) }
 
   var net: Refund = 0
   for visit in visits { net = try Refund.of(net + visit.refunded) }
-  net
+  Amount.of(net)
 }

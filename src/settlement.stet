@@ -1,6 +1,6 @@
 // Settles a visit. The total refund is worked out afresh from what's kept, and never from earlier
 // refunds, which is why the order of the returns can't matter.
-import ./money { Amount, Money }
+import ./money { Amount, Refund }
 import ./order { Item, Line, can_return, kept_lines, units_of }
 import ./pricing { Pricing, price }
 import ./sale { Sale, net_refund }
@@ -9,8 +9,8 @@ pub data Settlement {
   kept: List<Line>,
   pricing: Pricing,      // of what's kept
   total_refund: Amount,  // over all visits, including this one
-  refunded_earlier: Money,
-  refund_now: Money,  // negative if the customer owes money back
+  refunded_earlier: Amount,
+  refund_now: Refund,  // negative if the customer owes money back
 }
 
 // All that has come back, on earlier visits and on this one.
@@ -39,6 +39,7 @@ pub fn settle(sale: Sale, returning: [Item]) -> Settlement {
   // and the customer never ends up paying more than they first did.
   claim if succeeds {
     0 <= sale.returns.sum(visit => visit.refunded) + result.refund_now <= sale.paid
+      and result.refund_now <= sale.paid
   }
 
   // A customer who has brought everything back has had every cent back.
