@@ -1,14 +1,48 @@
-// The price of a basket of items.
+// The cheapest price of a basket of items.
 import ./money { Amount }
 import ./order { Line, shelf_total }
+import ./promotions { Promotion }
 
-pub data Pricing { shelf: Amount, total: Amount }
+pub data Pricing { shelf: Amount, applied: List<Applied>, total: Amount }
+
+// A promotion that lowered the price.
+pub data Applied {
+  promotion: Size,  // its position among the promotions
+  times: Int,
+  saving: Amount,
+}
 
 // The basket has to be an order, or what's kept of one.
-pub fn price(basket: [Line]) -> Pricing {
+pub fn price(basket: [Line], promotions: [Promotion]) -> Pricing {
   // Nothing costs more than it does on the shelf, so an empty basket is free.
-  claim result.total <= basket.sum(line => line.price * line.quantity)
+  claim result.total <= result.shelf
+  claim result.shelf == basket.sum(line => line.price * line.quantity)
+
+  // The savings that are shown account for every cent of the difference.
+  claim result.shelf - result.applied.sum(applied => applied.saving) == result.total
 
   shelf = shelf_total(basket) else panic("an order's total is checked when it's read")
-  Pricing { shelf, total: shelf }
+  var applied = List<Applied>(), total = shelf
+  if best_discount(promotions, shelf, total) is some(discount) {
+    total -= discount.saving
+    applied.push(discount)
+  }
+
+  Pricing { shelf, applied, total }
+}
+
+// Threshold discounts don't stack. The largest applies, or the first of those that tie.
+fn best_discount(promotions: [Promotion], shelf: Amount, subtotal: Amount) -> Applied? {
+  claim (result?.saving else 0) <= subtotal
+  claim every promotion in promotions {
+    promotion.discount(shelf, subtotal) <= (result?.saving else 0)
+  }
+
+  var best: Applied? = none
+  for at, promotion in promotions {
+    saving = promotion.discount(shelf, subtotal)
+    if saving > (best?.saving else 0) { best = Applied { promotion: at, times: 1, saving } }
+  }
+
+  best
 }

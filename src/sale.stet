@@ -2,8 +2,14 @@
 import json { Json }
 import ./money { Amount, Money, Refund }
 import ./order { Item, Line, shelf_total }
+import ./promotions { Promotion }
 
-pub data Sale is Json { order: Order, paid: Amount, returns: Visits = [] }
+pub data Sale is Json {
+  order: Order,
+  paid: Amount,
+  promotions: List<Promotion> = [],
+  returns: Visits = [],
+}
 
 pub type Order = List<Line>
   where has_distinct_skus(it), "lists a sku twice: give it one line, with a quantity",

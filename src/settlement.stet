@@ -25,7 +25,7 @@ pub fn settle(sale: Sale, returning: [Item]) -> Settlement {
   // The total refund is the payment less the price of what's kept, or nothing if that costs more.
   claim if succeeds {
     result.kept == kept_lines(sale.order, all_returned(sale, returning))
-      and result.pricing == price(result.kept)
+      and result.pricing == price(result.kept, sale.promotions)
       and result.total_refund == max(sale.paid - result.pricing.total, 0)
   }
 
@@ -48,7 +48,7 @@ pub fn settle(sale: Sale, returning: [Item]) -> Settlement {
   }
 
   kept = kept_lines(sale.order, all_returned(sale, returning))
-  pricing = price(kept)
+  pricing = price(kept, sale.promotions)
   total_refund: Amount = max(sale.paid - pricing.total, 0)
   refunded_earlier = net_refund(sale.returns) else panic("Visits has this as its rule")
   Settlement {

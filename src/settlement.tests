@@ -1,9 +1,10 @@
 import ./sale { Visit }
+import ./samples { amount_off, line }
 
 const shirt = Item { sku: "shirt" }
 
 fn three_shirts(paid: Amount, take returns: List<Visit> = []) -> Sale {
-  Sale { order: [Line { sku: "shirt", price: 20, quantity: 3 }], paid, returns }
+  Sale { order: [line("shirt", 20, 3)], paid, returns }
 }
 
 test "with no promotions, an item is refunded at its shelf price" {
@@ -28,4 +29,17 @@ test "the total refund stops at zero, and at the payment" {
 test "what came back on an earlier visit can't come back again" {
   sale = three_shirts(60, [Visit { items: [shirt, shirt], refunded: 40 }])
   expect settle(sale, [shirt, shirt]) fails :too_many("shirt", 3, 4)
+}
+
+test "a return that loses a threshold discount makes an earlier refund too generous" {
+  var sale = Sale {
+    order: [line("coat", 98), line("scarf", 15), line("socks", 5)],
+    paid: 98,
+    promotions: [amount_off(20, above: 100)],
+  }
+
+  scarf = Item { sku: "scarf" }
+  expect settle(sale, [scarf]).refund_now == 15
+  sale.returns = [Visit { items: [scarf], refunded: 15 }]
+  expect settle(sale, [Item { sku: "socks" }]).refund_now == -15
 }

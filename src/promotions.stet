@@ -1,0 +1,55 @@
+// The promotions that were in force at purchase, as the sale file gives them.
+import json { Json }
+import ./money { Amount, Money }
+
+pub type Promotion = amount_off(AmountOff) | percent_off(PercentOff)
+
+pub Promotion is Json { tag = :member("type") }
+
+// Discounts for spending above a threshold. Spending is measured at shelf prices.
+pub data AmountOff { name: Text, above: Amount, amount: Amount }
+pub data PercentOff { name: Text, above: Amount, percent: Percent }
+
+pub type Hundredths = Decimal(2)
+pub type Percent = Hundredths where 0 <= it <= 100
+
+pub fn Promotion.title(self) -> Str {
+  match self {
+    :amount_off(offer) => offer.name
+    :percent_off(offer) => offer.name
+  }
+}
+
+// What this promotion takes off `subtotal`, for a basket whose shelf price is `shelf`.
+pub fn Promotion.discount(self, shelf: Amount, subtotal: Amount) -> Amount {
+  // The store never pays anyone to keep its goods.
+  claim result <= subtotal
+
+  // A fraction of a cent goes to the customer, and no more than that.
+  claim if self is :percent_off(offer) and shelf > offer.above {
+    0 <= result.units * 10_000 - subtotal.units * offer.percent.units < 10_000
+  }
+
+  match self {
+    :amount_off(offer) => if shelf > offer.above { min(offer.amount, subtotal) } else { 0 }
+    :percent_off(offer) => if shelf > offer.above { percent_of(subtotal, offer.percent) } else { 0 }
+  }
+}
+
+fn percent_of(amount: Amount, percent: Percent) -> Amount {
+  Money.units((amount.units * percent.units).ceil_div(10_000))
+}
+
+test "a discount starts just above its threshold" {
+  offer = Promotion.amount_off(AmountOff { name: "10 off", above: 50, amount: 10 })
+  expect offer.discount(50, 50) == 0
+  expect offer.discount(50.01, 50.01) == 10
+  expect offer.discount(60, 4) == 4
+}
+
+test "a fraction of a cent is rounded in the customer's favor" {
+  offer = Promotion.percent_off(PercentOff { name: "12.5% off", above: 0, percent: 12.5 })
+  expect offer.discount(8, 8) == 1
+  expect offer.discount(8.01, 8.01) == 1.01
+  expect offer.discount(1_000_000_000_000, 1_000_000_000_000) == 125_000_000_000
+}
