@@ -1,10 +1,28 @@
 // The promotions that were in force at purchase, as the sale file gives them.
 import json { Json }
 import ./money { Amount, Money }
+import ./order { Quantity, Sku }
 
-pub type Promotion = amount_off(AmountOff) | percent_off(PercentOff)
+pub type Promotion =
+  | multi_buy(MultiBuy)
+  | bundle(Bundle)
+  | amount_off(AmountOff)
+  | percent_off(PercentOff)
 
 pub Promotion is Json { tag = :member("type") }
+
+// Any `buy` units of these products, for the price of the dearest `pay_for` of them.
+pub data MultiBuy { name: Text, skus: Skus, buy: Quantity, pay_for: Quantity }
+  where pay_for < buy, "must have a pay_for that's less than its buy"
+
+// A fixed price for a set that fills every part.
+pub data Bundle { name: Text, parts: Parts, price: Amount }
+
+// Any `quantity` units of these products.
+pub data Part { skus: Skus, quantity: Quantity = 1 }
+
+pub type Parts = List<Part> where not it.is_empty(), "can't be empty"
+pub type Skus = List<Sku> where not it.is_empty(), "can't be empty"
 
 // Discounts for spending above a threshold. Spending is measured at shelf prices.
 pub data AmountOff { name: Text, above: Amount, amount: Amount }
@@ -15,12 +33,15 @@ pub type Percent = Hundredths where 0 <= it <= 100
 
 pub fn Promotion.title(self) -> Str {
   match self {
+    :multi_buy(offer) => offer.name
+    :bundle(offer) => offer.name
     :amount_off(offer) => offer.name
     :percent_off(offer) => offer.name
   }
 }
 
-// What this promotion takes off `subtotal`, for a basket whose shelf price is `shelf`.
+// What a threshold discount takes off `subtotal`, for a basket whose shelf price is `shelf`.
+// The other promotions apply to single items, which deals.stet handles.
 pub fn Promotion.discount(self, shelf: Amount, subtotal: Amount) -> Amount {
   // The store never pays anyone to keep its goods.
   claim result <= subtotal
@@ -31,6 +52,7 @@ pub fn Promotion.discount(self, shelf: Amount, subtotal: Amount) -> Amount {
   }
 
   match self {
+    :multi_buy(_) | :bundle(_) => 0
     :amount_off(offer) => if shelf > offer.above { min(offer.amount, subtotal) } else { 0 }
     :percent_off(offer) => if shelf > offer.above { percent_of(subtotal, offer.percent) } else { 0 }
   }

@@ -1,11 +1,23 @@
 // Short ways to write lines and promotions in tests.
 import ./money { Amount }
-import ./order { Count, Line, Sku }
-import ./promotions { AmountOff, Percent, PercentOff, Promotion }
+import ./order { Count, Line, Quantity, Sku }
+import ./promotions {
+  AmountOff, Bundle, MultiBuy, Part, Parts, Percent, PercentOff, Promotion, Skus,
+}
 
 pub fn line(take sku: Sku, price: Amount, quantity: Count = 1) -> Line {
   Line { sku, price, quantity }
 }
+
+pub fn multi_buy(take skus: Skus, buy: Quantity, pay_for: Quantity) -> Promotion {
+  :multi_buy(MultiBuy { name: "{buy} for {pay_for}", skus, buy, pay_for })
+}
+
+pub fn bundle(price: Amount, take parts: Parts) -> Promotion {
+  :bundle(Bundle { name: "set for {price}", parts, price })
+}
+
+pub fn any_of(take skus: Skus, quantity: Quantity = 1) -> Part { Part { skus, quantity } }
 
 pub fn amount_off(amount: Amount, above: Amount) -> Promotion {
   :amount_off(AmountOff { name: "{amount} off", above, amount })

@@ -1,0 +1,95 @@
+// Deals are the promotions that use up items: multi-buys and bundles. This module says which ways
+// of sharing a basket among them are allowed, and what each way saves.
+import ./money { Amount, Money }
+import ./order { Line, Quantity }
+import ./promotions { Part, Parts, Promotion }
+
+// Each set of units that fills all the parts earns the deal once. A multi-buy has a single part.
+pub data Deal {
+  promotion: Size,  // its position among the promotions
+  parts: Parts,
+  charge: Charge,
+}
+
+// What one set costs.
+pub type Charge = fixed(Amount) | dearest(units: Quantity)
+
+// Some units of a line, put toward one part of a deal. A list of these is a plan.
+pub data Pick { deal: Size, part: Size, line: Size, count: Quantity }
+
+pub fn deals_among(promotions: [Promotion]) -> List<Deal> {
+  var deals = List<Deal>()
+  for at, promotion in promotions {
+    match promotion {
+      :multi_buy(offer) => {
+        part = Part { skus: offer.skus, quantity: offer.buy }
+        deals.push(Deal { promotion: at, parts: [part], charge: :dearest(offer.pay_for) })
+      }
+      :bundle(offer) =>
+        deals.push(Deal { promotion: at, parts: offer.parts, charge: :fixed(offer.price) })
+      :amount_off(_) | :percent_off(_) => {}
+    }
+  }
+
+  deals
+}
+
+// Whether the plan gives each deal only whole sets of its own products, and uses no unit twice.
+pub fn is_allowed(plan: [Pick], basket: [Line], deals: [Deal]) -> Bool {
+  for pick in plan {
+    part = deals.get(pick.deal)?.parts.get(pick.part) else return false
+    line = basket.get(pick.line) else return false
+    if not part.skus.has(line.sku) { return false }
+  }
+
+  for at, line in basket {
+    if plan.sum(pick => if pick.line == at { pick.count } else { 0 }) > line.quantity {
+      return false
+    }
+  }
+
+  for at, deal in deals {
+    picks = plan.filter(pick => pick.deal == at)
+    sets = deal.sets(picks)
+    for position, part in deal.parts {
+      if units_in_part(picks, position) != sets * part.quantity { return false }
+    }
+  }
+
+  true
+}
+
+fn units_in_part(picks: [Pick], part: Size) -> Int {
+  picks.sum(pick => if pick.part == part { pick.count } else { 0 })
+}
+
+// How many times this deal's picks earn it.
+pub fn Deal.sets(self, picks: [Pick]) -> Int { units_in_part(picks, 0) / @parts[0].quantity }
+
+// What this deal's picks save on their shelf price. They have to be from an allowed plan.
+pub fn Deal.saving(self, picks: [Pick], basket: [Line]) -> Money {
+  match @charge {
+    :fixed(price) => picks.sum(pick => basket[pick.line].price * pick.count) - price * @sets(picks)
+    :dearest(pay_for) => {
+      // Forming sets from the dearest unit down makes each free unit as dear as it can be.
+      var saving: Money = 0, taken = 0
+      for pick in picks.sorted_by(pick => -basket[pick.line].price) {
+        saving += basket[pick.line].price
+          * free_units(taken, pick.count, @parts[0].quantity, pay_for)
+        taken += pick.count
+      }
+
+      saving
+    }
+  }
+}
+
+// In a row of units where each `buy` of them begin with `pay_for` paid ones, how many are free of
+// the `count` that follow the first `taken`.
+pub fn free_units(taken: Int, count: Int, buy: Quantity, pay_for: Quantity) -> Int {
+  free_in_first(taken + count, buy, pay_for) - free_in_first(taken, buy, pay_for)
+}
+
+fn free_in_first(units: Int, buy: Quantity, pay_for: Quantity) -> Int {
+  units / buy * (buy - pay_for) + max(units % buy - pay_for, 0)
+}
