@@ -61,6 +61,19 @@ pub fn choice_graph(deal: Deal, basket: [Line]) -> ChoiceGraph? {
   ChoiceGraph { nodes }
 }
 
+// For each node, the most that can be saved on the way from it to the end.
+pub fn ChoiceGraph.best_ahead(self) -> List<i128> {
+  var best = List.filled(@nodes.size, i128(0))
+  for at, node in reverse @nodes {
+    for position, choice in node.choices {
+      saved = choice.saving + best[choice.next]
+      if position == 0 or saved > best[at] { best[at] = saved }
+    }
+  }
+
+  best
+}
+
 pub fn is_dearest_first(basket: [Line]) -> Bool { basket.map(line => -line.price).is_sorted() }
 
 fn slots_of(deal: Deal, basket: [Line]) -> List<Slot> {

@@ -1,0 +1,113 @@
+// Finds the plan that saves the most.
+//
+// Every deal follows a path through its own graph, and they move together, a line at a time, so
+// that no line gives more units than it has. A choice's regret is how much it lowers the best that
+// its deal could still reach alone. The plan with the least regret saves the most, and no regret is
+// negative, so Dijkstra's algorithm finds it.
+import graph { UnionFind }
+import ./choices { ChoiceGraph, choice_graph, is_dearest_first }
+import ./deals { Deal, Pick }
+import ./order { Count, Line }
+
+// A deal that the basket could earn.
+data Contender { deal: Size, graph: ChoiceGraph }
+
+// Each contender's node, and the units that are left of the line that they've come to.
+data State { nodes: List<Size>, left: Count }
+
+// The last step on the way to a state. `from` is a position among the settled states.
+data Step { from: Size, pick: Pick? }
+
+data Candidate { state: State, regret: i128, depth: Int, step: Step? }
+
+pub fn best_plan(basket: [Line], deals: [Deal]) -> List<Pick> {
+  require is_dearest_first(basket)
+
+  var contenders = List<Contender>()
+  for at, deal in deals {
+    if choice_graph(deal, basket) is some(graph) { contenders.push(Contender { deal: at, graph }) }
+  }
+
+  rival_groups(contenders, basket.size).flat_map(rivals => search(rivals, basket))
+}
+
+// Splits the deals into groups that have no line in common, as each can then be searched alone.
+fn rival_groups(take contenders: List<Contender>, line_count: Size) -> List<List<Contender>> {
+  var linked_lines = UnionFind.new()
+  for contender in contenders {
+    for node in contender.graph.nodes {
+      if node.line < line_count {
+        _ = linked_lines.union(contender.graph.nodes[0].line, node.line)
+      }
+    }
+  }
+
+  var groups = Map<Size, List<Contender>>()
+  for contender in take contenders {
+    group = linked_lines.find(contender.graph.nodes[0].line)
+    groups.get_or_insert(group, []).push(contender)
+  }
+
+  groups.into_list().map(((_, rivals)) => rivals)
+}
+
+fn search(rivals: [Contender], basket: [Line]) -> List<Pick> {
+  best_ahead = rivals.map(rival => rival.graph.best_ahead())
+  start = List.filled(rivals.size, Size(0))
+  var settled = Map<State, Step?>(), queue = Heap<Candidate>()
+  state = State { nodes: start, left: basket[next_turn(rivals, start).line].quantity }
+  queue.push(Candidate { state, regret: 0, depth: 0, step: none }, is_ahead_of)
+  loop {
+    here = queue.pop(is_ahead_of) else panic("the plan that takes nothing is always open")
+    if settled.has(here.state) { continue }
+    from = settled.position_or_insert(here.state, here.step)
+    Turn { rival, line } = next_turn(rivals, here.state.nodes)
+    if line == basket.size { return picks_on_the_way(settled, here.step) }
+
+    at = here.state.nodes[rival]
+    node = rivals[rival].graph.nodes[at]
+    for choice in node.choices {
+      if choice.count > here.state.left { continue }
+      var next = State { nodes: here.state.nodes, left: here.state.left - choice.count }
+      next.nodes[rival] = choice.next
+      next_line = next_turn(rivals, next.nodes).line
+      if next_line != line { next.left = basket.get(next_line)?.quantity else 0 }
+
+      regret = here.regret + best_ahead[rival][at] - choice.saving - best_ahead[rival][choice.next]
+      pick = if choice.count == 0 {
+        none
+      } else {
+        Pick { deal: rivals[rival].deal, part: node.part, line, count: choice.count }
+      }
+
+      step = Step { from, pick }
+      queue.push(Candidate { state: next, regret, depth: here.depth + 1, step }, is_ahead_of)
+    }
+  }
+}
+
+data Turn { rival: Size, line: Size }
+
+// The turn goes to the first of the deals that are at the dearest line.
+fn next_turn(rivals: [Contender], nodes: [Size]) -> Turn {
+  var turn = Turn { rival: 0, line: rivals[0].graph.nodes[nodes[0]].line }
+  for at, rival in rivals {
+    line = rival.graph.nodes[nodes[at]].line
+    if line < turn.line { turn = Turn { rival: at, line } }
+  }
+
+  turn
+}
+
+// Many plans tie, so going deepest first finishes one of them without trying the rest.
+fn is_ahead_of(a: Candidate, b: Candidate) -> Bool { (a.regret, b.depth) < (b.regret, a.depth) }
+
+fn picks_on_the_way(settled: Map<State, Step?>, last: Step?) -> List<Pick> {
+  var picks = List<Pick>(), previous = last
+  while previous is some(step) {
+    if step.pick is some(pick) { picks.push(pick) }
+    previous = settled.value_at(step.from)
+  }
+
+  picks.reversed()
+}
