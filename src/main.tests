@@ -1,6 +1,8 @@
 // These tests run the real main on a simulated machine.
 import server/scenarios { CommandResult, run_command, start_command }
 
+const shirts: Str = embed "../examples/shirts.json"
+const second_visit: Str = embed "../examples/second-visit.json"
 const plain_sale = `{"order": [{"sku": "shirt", "price": 20, "quantity": 3}], "paid": 60}`
 
 // Runs a test's commands on a machine that has this sale in sale.json.
@@ -24,6 +26,8 @@ test "a return prints a statement" with scenarios {
         Kept:
           shirt  1 x  20.00  20.00
 
+        Deals: none
+
         Paid                 60.00
         Price of kept items  20.00
         Total refund         40.00
@@ -35,6 +39,81 @@ test "a return prints a statement" with scenarios {
 
         """,
     }
+  })
+}
+
+test "the third shirt was free, so bringing it back refunds nothing" with scenarios {
+  with_sale(shirts, () => {
+    expect run_command("sale.json shirt") == CommandResult {
+      stdout: """
+        Kept:
+          shirt  2 x  20.00  40.00
+
+        Deals:            Outcome   Times  Saved at purchase  Saves now
+          3 shirts for 2  lost     1 -> 0              20.00       0.00
+
+        Paid                 40.00
+        Price of kept items  40.00
+        Total refund          0.00
+        Refunded earlier      0.00
+        REFUND NOW            0.00
+
+        Once it's settled, add this to the sale's "returns":
+          \{"items":[\{"sku":"shirt","quantity":1}],"refunded":0.00}
+
+        """,
+    }
+  })
+}
+
+test "a return that breaks a deal shows the money owed back" with scenarios {
+  with_sale(second_visit, () => {
+    expect run_command("sale.json socks") == CommandResult {
+      stdout: """
+        Kept:
+          shirt  3 x  20.00  60.00
+          tie    1 x  22.00  22.00
+          belt   1 x  18.00  18.00
+
+        Deals:              Outcome    Times  Saved at purchase  Saves now
+          3 shirts for 2    survived  1 -> 1              20.00      20.00
+          Tie and belt set  survived  1 -> 1              10.00      10.00
+          15 off over 100   lost      1 -> 0              15.00       0.00
+
+        Paid                 85.00
+        Price of kept items  70.00
+        Total refund         15.00
+        Refunded earlier     25.00
+        CUSTOMER OWES BACK   10.00
+
+        Note: the earlier refunds come to more than the total refund that's now due.
+
+        Once it's settled, add this to the sale's "returns":
+          \{"items":[\{"sku":"socks","quantity":1}],"refunded":-10.00}
+
+        """,
+    }
+  })
+}
+
+test "returning the rest gives back every cent" with scenarios {
+  with_sale(second_visit, () => {
+    output = run_command("sale.json shirt=3 tie belt socks").stdout
+    expect output.starts_with("Kept: nothing\n")
+    expect output.contains("Total refund         85.00\n")
+    expect output.contains("REFUND NOW           60.00\n")
+  })
+}
+
+test "a payment that isn't the order's price is pointed out" with scenarios {
+  with_sale(plain_sale.replace("60", "55"), () => {
+    expect run_command("sale.json").stdout.ends_with("""
+      REFUND NOW            0.00
+
+      Note: the whole order prices at 60.00, but 55.00 was paid.
+      Note: the kept items cost more than was paid, so the total refund stops at 0.00.
+
+      """)
   })
 }
 

@@ -8,6 +8,7 @@ import ./sale { Sale, net_refund }
 pub data Settlement {
   kept: List<Line>,
   pricing: Pricing,      // of what's kept
+  at_purchase: Pricing,  // of the whole order, to show which deals survived
   total_refund: Amount,  // over all visits, including this one
   refunded_earlier: Amount,
   refund_now: Refund,  // negative if the customer owes money back
@@ -54,6 +55,7 @@ pub fn settle(sale: Sale, returning: [Item]) -> Settlement {
   Settlement {
     kept,
     pricing,
+    at_purchase: price(sale.order, sale.promotions),
     total_refund,
     refunded_earlier,
     refund_now: total_refund - refunded_earlier,
