@@ -1,4 +1,6 @@
 // These tests run the real main on a simulated machine.
+import json
+import tasks
 import server/scenarios { CommandResult, run_command, start_command }
 
 const shirts: Str = embed "../examples/shirts.json"
@@ -162,6 +164,52 @@ test "a mistake in the sale file exits with 2, and says where it is" with scenar
       `"order": [{"sku": "a", "price": 1000000000000, "quantity": 1000000}], "paid": 3`,
       `"order": adds up to more than a trillion`,
     )
+  })
+}
+
+test "the printed entry, once it's added to the file, leaves nothing to settle" with scenarios {
+  with_sale(second_visit, () => {
+    entry = run_command("sale.json socks").stdout.lines().last() else panic("there's a statement")
+    updated = second_visit.replace(`"returns": [`, `"returns": [` + entry + ",")
+    expect run_command("-", input: updated).stdout.ends_with("REFUND NOW            0.00\n")
+    expect run_command("- socks", input: updated).exit_code == 1
+  })
+}
+
+test "a promotion that makes no sense is rejected" with scenarios {
+  with_sale(plain_sale, () => {
+    for (promotion, message) in [
+      (`"type": "multi_buy", "skus": ["a"], "buy": 2, "pay_for": 2`, "less than its buy"),
+      (`"type": "multi_buy", "skus": [], "buy": 3, "pay_for": 2`, "can't be empty"),
+      (`"type": "bundle", "parts": [], "price": 1`, "can't be empty"),
+      (`"type": "bundle", "parts": [{"skus": ["a"], "quantity": 0}], "price": 1`, "must be 1 to"),
+      (`"type": "percent_off", "above": 1, "percent": 101`, "must be 0 to 100"),
+      (`"type": "amount_off", "above": 1, "amount": 1, "percent": 1`, "isn't allowed"),
+      (`"type": "raffle"`, "multi_buy"),
+    ] {
+      sale = `{"order": [], "paid": 0, "promotions": [{"name": "x", ` + promotion + "}]}"
+      outcome = run_command("-", input: sale)
+      expect outcome.exit_code == 2
+      expect outcome.stderr.contains(message)
+    }
+  })
+}
+
+test "a promotion's name can't send control codes to the terminal" with scenarios {
+  with_sale(shirts.replace("3 shirts", `\u001b[2J`), () => {
+    expect run_command("sale.json").stdout.contains("\u{fffd}[2J for 2")
+  })
+}
+
+// Changes one byte of a valid file, or cuts the file short there.
+test "a damaged sale file doesn't crash or hang the program" (position: u16, new_byte: u8?) {
+  var input = copy second_visit.bytes
+  index = Int(position) % input.size
+  if new_byte is some(byte) { input[index] = byte } else { input.truncate(index) }
+  _ = tasks.isolated(limits: tasks.Limits { cpu: :total(1s), memory: 1 << 28 }, () => {
+    sale = json.decode_strict<Sale>(input) catch _ { return 0 }
+    settlement = settle(sale, []) catch _ { return 0 }
+    statement(sale, [], settlement).size
   })
 }
 

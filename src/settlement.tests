@@ -1,3 +1,6 @@
+import random
+import ./model
+import ./money { Money }
 import ./sale { Visit }
 import ./samples { amount_off, line }
 
@@ -42,4 +45,41 @@ test "a return that loses a threshold discount makes an earlier refund too gener
   expect settle(sale, [scarf]).refund_now == 15
   sale.returns = [Visit { items: [scarf], refunded: 15 }]
   expect settle(sale, [Item { sku: "socks" }]).refund_now == -15
+}
+
+// Brings the units back in a random order, over a random number of visits, and records each visit
+// as a clerk would. Returns what the customer is left holding in refunds.
+fn return_over_visits(edit sale: Sale, take units: List<Item>, edit rng: random.Rng) -> Money {
+  rng.shuffle(edit units)
+  loop {
+    items = units.split_off(rng.between(0, units.size))
+    sale.returns.push(Visit { items, refunded: settle(sale, items).refund_now })
+    if units.is_empty() { return sale.returns.sum(visit => visit.refunded) }
+  }
+}
+
+test "however the items come back, the refunds add up to the spec's total" (seed: u64) {
+  var rng = random.new(seed)
+  order = model.random_order(edit rng)
+  promotions = model.random_promotions(edit rng)
+  paid = if rng.chance(0.7) {
+    model.cheapest_price(order, promotions)
+  } else {
+    Money.units(rng.below(5000))
+  }
+
+  var kept = copy order, returned = List<Item>(), the_rest = List<Item>()
+  for edit each in kept {
+    count = rng.between(0, each.quantity)
+    each.quantity -= count
+    returned.append(List.filled(count, Item { sku: each.sku }))
+    the_rest.append(List.filled(each.quantity, Item { sku: each.sku }))
+  }
+
+  expected = max(paid - model.cheapest_price(kept, promotions), 0)
+  for _ in 0..3 {
+    var sale = Sale { order, paid, promotions }
+    expect return_over_visits(edit sale, returned, edit rng) == expected
+    expect return_over_visits(edit sale, the_rest, edit rng) == paid
+  }
 }
