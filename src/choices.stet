@@ -17,6 +17,9 @@ pub data Node { line: Size, part: Size, choices: List<Choice> }
 // Savings are in cents. One may be negative, as a bundle's price is charged when a set is finished.
 pub data Choice { count: Count, saving: i128, next: Size }
 
+// A deal that the basket could earn.
+pub data Contender { deal: Size, graph: ChoiceGraph }
+
 // A line that a part can take units from.
 data Slot { line: Size, part: Size }
 
@@ -61,17 +64,23 @@ pub fn choice_graph(deal: Deal, basket: [Line]) -> ChoiceGraph? {
   ChoiceGraph { nodes }
 }
 
-// For each node, the most that can be saved on the way from it to the end.
-pub fn ChoiceGraph.best_ahead(self) -> List<i128> {
+// For each node, the most that can be saved on the way from it to the end, less a toll on each
+// unit that's taken. `tolls` has one for each line.
+pub fn ChoiceGraph.best_ahead(self, tolls: [Size]) -> List<i128> {
   var best = List.filled(@nodes.size, i128(0))
   for at, node in reverse @nodes {
     for position, choice in node.choices {
-      saved = choice.saving + best[choice.next]
+      saved = choice.worth(tolls[node.line], best)
       if position == 0 or saved > best[at] { best[at] = saved }
     }
   }
 
   best
+}
+
+// The most that can be saved by making this choice and the best ones after it, less tolls.
+pub fn Choice.worth(self, toll: Size, best_ahead: [i128]) -> i128 {
+  @saving - i128(toll) * @count + best_ahead[@next]
 }
 
 pub fn is_dearest_first(basket: [Line]) -> Bool { basket.map(line => -line.price).is_sorted() }

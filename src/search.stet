@@ -2,15 +2,15 @@
 //
 // Every deal follows a path through its own graph, and they move together, a line at a time, so
 // that no line gives more units than it has. A choice's regret is how much it lowers the best that
-// its deal could still reach alone. The plan with the least regret saves the most, and no regret is
-// negative, so Dijkstra's algorithm finds it.
+// its deal could still reach alone, after tolls, and each unit that no deal takes adds its toll as
+// regret too. Whatever the tolls are, a plan's saving and its regret then add up to the same
+// ceiling (see tolls.stet). So the plan with the least regret saves the most, and since no regret
+// is negative, Dijkstra's algorithm finds it.
 import graph { UnionFind }
-import ./choices { ChoiceGraph, choice_graph, is_dearest_first }
+import ./choices { Contender, choice_graph, is_dearest_first }
 import ./deals { Deal, Pick }
 import ./order { Count, Line }
-
-// A deal that the basket could earn.
-data Contender { deal: Size, graph: ChoiceGraph }
+import ./tolls { choose_tolls }
 
 // Each contender's node, and the units that are left of the line that they've come to.
 data State { nodes: List<Size>, left: Count }
@@ -23,12 +23,17 @@ data Candidate { state: State, regret: i128, depth: Int, step: Step? }
 pub fn best_plan(basket: [Line], deals: [Deal]) -> List<Pick> {
   require is_dearest_first(basket)
 
+  groups = rival_groups(contenders_among(deals, basket), basket.size)
+  groups.flat_map(rivals => search(rivals, basket, choose_tolls(rivals, basket)))
+}
+
+fn contenders_among(deals: [Deal], basket: [Line]) -> List<Contender> {
   var contenders = List<Contender>()
   for at, deal in deals {
     if choice_graph(deal, basket) is some(graph) { contenders.push(Contender { deal: at, graph }) }
   }
 
-  rival_groups(contenders, basket.size).flat_map(rivals => search(rivals, basket))
+  contenders
 }
 
 // Splits the deals into groups that have no line in common, as each can then be searched alone.
@@ -51,8 +56,8 @@ fn rival_groups(take contenders: List<Contender>, line_count: Size) -> List<List
   groups.into_list().map(((_, rivals)) => rivals)
 }
 
-fn search(rivals: [Contender], basket: [Line]) -> List<Pick> {
-  best_ahead = rivals.map(rival => rival.graph.best_ahead())
+fn search(rivals: [Contender], basket: [Line], tolls: [Size]) -> List<Pick> {
+  best_ahead = rivals.map(rival => rival.graph.best_ahead(tolls))
   start = List.filled(rivals.size, Size(0))
   var settled = Map<State, Step?>(), queue = Heap<Candidate>()
   state = State { nodes: start, left: basket[next_turn(rivals, start).line].quantity }
@@ -71,9 +76,13 @@ fn search(rivals: [Contender], basket: [Line]) -> List<Pick> {
       var next = State { nodes: here.state.nodes, left: here.state.left - choice.count }
       next.nodes[rival] = choice.next
       next_line = next_turn(rivals, next.nodes).line
-      if next_line != line { next.left = basket.get(next_line)?.quantity else 0 }
+      var regret =
+        here.regret + best_ahead[rival][at] - choice.worth(tolls[line], best_ahead[rival])
+      if next_line != line {
+        regret += i128(tolls[line]) * next.left
+        next.left = basket.get(next_line)?.quantity else 0
+      }
 
-      regret = here.regret + best_ahead[rival][at] - choice.saving - best_ahead[rival][choice.next]
       pick = if choice.count == 0 {
         none
       } else {

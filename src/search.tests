@@ -1,0 +1,30 @@
+import random
+import ./deals { deals_among, is_allowed }
+import ./model
+import ./money { Money }
+
+fn saving_of(plan: [Pick], basket: [Line], deals: [Deal]) -> Money {
+  expect is_allowed(plan, basket, deals)
+  var saving: Money = 0
+  for at, deal in deals {
+    saving += deal.saving(plan.filter(pick => pick.deal == at), basket)
+  }
+
+  saving
+}
+
+// These baskets are up to three times the size that the brute-force model can price.
+test "neither the tolls nor the split into groups changes the saving" (seed: u64) {
+  var rng = random.new(seed)
+  var basket = model.random_order(edit rng).sorted_by(line => -line.price)
+  for edit line in basket { line.quantity *= rng.between(1, 3) }
+  deals = deals_among(model.random_promotions(edit rng))
+  contenders = contenders_among(deals, basket)
+  if contenders.is_empty() { return }
+
+  best = saving_of(best_plan(basket, deals), basket, deals)
+  for most_cents in [0, 1000] {
+    tolls = List.filled_by(basket.size, _ => Size(rng.between(0, most_cents)))
+    expect saving_of(search(contenders, basket, tolls), basket, deals) == best
+  }
+}

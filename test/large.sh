@@ -1,0 +1,45 @@
+#!/bin/sh
+# Runs large orders through the built program, $PROGRAM. Each takes a few seconds at most.
+set -eu
+
+# expect_refund AMOUNT ITEM... settles the return of the items against sale.json.
+expect_refund() {
+  amount=$1
+  shift
+  timeout 60 "$PROGRAM" sale.json "$@" > out
+  grep -q "^REFUND NOW  *$amount\$" out || { echo "expected $amount, but got:"; tail out; exit 1; }
+}
+
+# The largest quantities, with two deals that compete for the shirts. Each shirt is in a set with a
+# tie. Without three of the ties, three shirts cost 40.00 in place of 66.00.
+cat > sale.json <<'END'
+{"order": [{"sku": "shirt", "price": 20, "quantity": 1000000},
+           {"sku": "tie", "price": 10, "quantity": 1000000}],
+ "paid": 22000000,
+ "promotions": [
+   {"type": "multi_buy", "name": "3 for 2", "skus": ["shirt"], "buy": 3, "pay_for": 2},
+   {"type": "bundle", "name": "Set", "price": 22, "parts": [{"skus": ["shirt"]}, {"skus": ["tie"]}]}]}
+END
+expect_refund 26.00 tie=3
+
+# products COUNT prints the start of a sale of p1 at 1.00, p2 at 2.00 and so on, all in one 3 for 2.
+products() {
+  printf '{"order": [%s],\n' "$(seq "$1" | sed 's/.*/{"sku": "p&", "price": &}/' | paste -sd, -)"
+  printf '"promotions": [{"type": "multi_buy", "name": "3 for 2", "buy": 3, "pay_for": 2, "skus": [%s]}' \
+    "$(seq "$1" | sed 's/.*/"p&"/' | paste -sd, -)"
+}
+
+# The three dearest of 3,000 products form one set, which cost 3000.00 + 2999.00.
+{ products 3000; echo '], "paid": 3002000}'; } > sale.json
+expect_refund 5999.00 p3000 p2999 p2998
+
+# Forty bundles compete with the 3 for 2, which the search can't finish without its tolls.
+{
+  products 80
+  for n in $(seq 40); do
+    printf ',{"type": "bundle", "name": "Set %d", "price": %d, "parts": [{"skus": ["p%d"]}, {"skus": ["p%d"]}]}' \
+      "$n" $(((2 * n + 40) * (60 + n * 7 % 20) / 100)) "$n" $((n + 40))
+  done
+  echo '], "paid": 2200}'
+} > sale.json
+expect_refund 2200.00 $(seq 80 | sed 's/^/p/')
