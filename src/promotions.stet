@@ -46,6 +46,12 @@ pub fn Promotion.discount(self, shelf: Amount, subtotal: Amount) -> Amount {
   // The store never pays anyone to keep its goods.
   claim result <= subtotal
 
+  // Nobody gets a discount without spending above its threshold.
+  claim if result > 0 {
+    (self is :amount_off(flat) and shelf > flat.above)
+      or (self is :percent_off(share) and shelf > share.above)
+  }
+
   // A fraction of a cent goes to the customer, and no more than that.
   claim if self is :percent_off(offer) and shelf > offer.above {
     0 <= result.units * 10_000 - subtotal.units * offer.percent.units < 10_000

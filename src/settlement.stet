@@ -16,6 +16,11 @@ pub data Settlement {
 
 // All that has come back, on earlier visits and on this one.
 fn all_returned(sale: Sale, returning: [Item]) -> List<Item> {
+  claim every sku: Text {
+    units_of(result, sku)
+      == sale.returns.sum(visit => units_of(visit.items, sku)) + units_of(returning, sku)
+  }
+
   sale.returns.flat_map(visit => visit.items) + returning
 }
 
