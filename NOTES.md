@@ -17,3 +17,16 @@
 5. What I keep is charged at the cheapest price that the original promotions allow.
 6. No item counts toward two deals, and a deal only counts when all of its items are kept.
 7. Nobody can return an item that they didn't buy, or return it twice.
+
+## Other rules
+- A sku is matched exactly, including its case, and has one line in the order. One that contains
+  `=` is typed with its quantity, as in `size=9=1`.
+- A promotion may list skus that aren't in the order.
+- An unknown field in the sale file is an error.
+- Earlier refunds that add up to less than zero are rejected, as a likely wrong sign. Ones that add
+  up to more than the payment are accepted, and the excess is owed back.
+- If the kept items cost more than was paid, the customer owes back the earlier refunds and no more.
+- A promotion that didn't apply at purchase can apply to the kept items, and is shown as "new".
+- A promotion that saves nothing isn't shown as applied. If several combinations tie for cheapest,
+  one of them is shown, and it's the same one each time for the same sale and kept items.
+- "Saved at purchase" comes from repricing the whole order, and not from the till's receipt.
