@@ -28,5 +28,7 @@
 - If the kept items cost more than was paid, the customer owes back the earlier refunds and no more.
 - A promotion that didn't apply at purchase can apply to the kept items, and is shown as "new".
 - A promotion that saves nothing isn't shown as applied. If several combinations tie for cheapest,
-  one of them is shown, and it's the same one each time for the same sale and kept items.
+  one of them is shown, and it's the same one each time for the same sale and kept items. So in a
+  tie, one deal can show as "lost" and another as "new", at no cost to anyone. Of threshold discounts
+  that tie, it's the first in the file.
 - "Saved at purchase" comes from repricing the whole order, and not from the till's receipt.

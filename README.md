@@ -65,10 +65,10 @@ decimal places, and amounts and the order's total go up to a trillion.
   prices of the kept items.
 - A percentage is rounded once, on the whole basket, and the fraction of a cent goes to the customer.
 
-The search is exact, and has no time limit. Random orders of 50 products under 20 overlapping deals
-take under a second, and a million units under two deals take a few seconds. But the problem is
-NP-hard: with dozens of deals that compete for the same items, or large quantities under many of
-them, some orders take minutes and gigabytes, or don't finish.
+The search is exact, and has no time limit. Random orders of 50 products, up to three of each, under
+20 overlapping deals took less than a second, and a million units under two deals took a few. But
+the problem is NP-hard: with dozens of deals that compete for the same items, or dozens of each
+product under many deals, some orders take minutes and gigabytes, or don't finish.
 
 ## What's proved, and what's only tested
 

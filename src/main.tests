@@ -107,6 +107,22 @@ test "returning the rest gives back every cent" with scenarios {
   })
 }
 
+test "a percentage discount survives with a smaller saving" with scenarios {
+  with_sale(second_visit.replace("200", "50"), () => {
+    output = run_command("sale.json socks").stdout
+    expect output.contains("  20% off over 50   survived  1 -> 1              20.00      14.00\n")
+  })
+}
+
+// With the socks kept, 20% of 75.00 is exactly the other discount's 15.00.
+test "of two threshold discounts that tie, the first in the file is shown" with scenarios {
+  with_sale(second_visit.replace("200", "50"), () => {
+    output = run_command("sale.json").stdout
+    expect output.contains("  15 off over 100   new       0 -> 1               0.00      15.00\n")
+    expect output.contains("  20% off over 50   lost      1 -> 0              20.00       0.00\n")
+  })
+}
+
 test "a payment that isn't the order's price is pointed out" with scenarios {
   with_sale(plain_sale.replace("60", "55"), () => {
     expect run_command("sale.json").stdout.ends_with("""

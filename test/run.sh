@@ -25,6 +25,11 @@ expect_text out 'REFUND NOW           20.00'
 expect_exit 1 "$PROGRAM" sale.json hat
 expect_text err "isn't in the order"
 
+if [ -w /dev/full ]; then
+  expect_exit 3 sh -c '"$PROGRAM" sale.json shirt > /dev/full'
+  expect_text err 'the statement is incomplete'
+fi
+
 expect_exit 2 "$PROGRAM" missing
 expect_text err 'no such file or folder'
 
