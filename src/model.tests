@@ -15,7 +15,11 @@ pub fn cheapest_price(basket: [Line], promotions: [Promotion]) -> Money {
   }))
 
   shelf = Money.units(units.sum(unit => unit.cents))
-  subtotal = cheapest_grouping(units, promotions)
+  after_best_discount(cheapest_grouping(units, promotions), shelf, promotions)
+}
+
+// What's left of a subtotal, in cents, after whichever threshold discount takes off most.
+pub fn after_best_discount(subtotal: Int, shelf: Money, promotions: [Promotion]) -> Money {
   var best = subtotal
   for promotion in promotions {
     if promotion is :amount_off(offer) and shelf > offer.above {

@@ -1,4 +1,5 @@
 import random
+import ./bulk_model { PriceList }
 import ./model
 import ./samples { amount_off, any_of, bundle, line, multi_buy, percent_off }
 
@@ -56,4 +57,49 @@ test "no way of using the promotions is cheaper" (seed: u64) {
     promotions = model.random_promotions(edit rng)
     expect price(basket, promotions).total == model.cheapest_price(basket, promotions)
   }
+}
+
+test "the two slow pricers agree" (seed: u64) {
+  var rng = random.new(seed)
+  basket = model.random_order(edit rng)
+  promotions = model.random_promotions(edit rng)
+  expect PriceList(basket, promotions).cheapest_price(basket)
+    == model.cheapest_price(basket, promotions)
+}
+
+// Prices a random order under rival deals, and then what's kept as its units come back.
+fn expect_cheapest_in_bulk(seed: u64, products: Int, most_each: Int) {
+  var rng = random.new(seed)
+  var kept = bulk_model.random_order(edit rng, products, most_each)
+  promotions = bulk_model.random_rivals(edit rng, kept)
+  prices = PriceList(kept, promotions)
+  for _ in 0..3 {
+    expect price(kept, promotions).total == prices.cheapest_price(kept)
+    for edit each in kept { each.quantity -= rng.between(0, each.quantity.ceil_div(3)) }
+  }
+}
+
+test "no way is cheaper with up to 500 units of one product" (seed: u64) {
+  expect_cheapest_in_bulk(seed, products: 1, most_each: 500)
+}
+
+test "no way is cheaper with up to 40 units each of two products" (seed: u64) {
+  expect_cheapest_in_bulk(seed, products: 2, most_each: 40)
+}
+
+test "no way is cheaper with up to 8 units each of four products" (seed: u64) {
+  expect_cheapest_in_bulk(seed, products: 4, most_each: 8)
+}
+
+test "no way is cheaper with up to 2 units each of eight products" (seed: u64) {
+  expect_cheapest_in_bulk(seed, products: 8, most_each: 2)
+}
+
+// A hundred sevens would save 300.00, and leave three units over.
+test "the better deal gives up a set if that lets its rival save more" {
+  promotions = [multi_buy(["a"], 7, pay_for: 4), multi_buy(["a"], 5, pay_for: 3)]
+  expect price([line("a", 1, 703)], promotions).applied == [
+    Applied { promotion: 0, times: 99, saving: 297 },
+    Applied { promotion: 1, times: 2, saving: 4 },
+  ]
 }
