@@ -1,5 +1,5 @@
 // What was bought, and what's left of it after returns.
-import ./money { Amount, Money }
+import ./money { Amount, Money, max_amount }
 
 pub const max_quantity = 1_000_000
 
@@ -28,6 +28,7 @@ pub fn parse_item(text: Str) -> Item? {
 // The price with no promotions, or none if that's too large to be an Amount.
 pub fn shelf_total(lines: [Line]) -> Amount? {
   claim if result is some(total) { total == lines.sum(line => line.price * line.quantity) }
+  claim (result is none) == (lines.sum(line => line.price * line.quantity) > max_amount)
 
   var total: Amount = 0
   for line in lines {

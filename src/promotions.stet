@@ -52,6 +52,11 @@ pub fn Promotion.discount(self, shelf: Amount, subtotal: Amount) -> Amount {
       or (self is :percent_off(share) and shelf > share.above)
   }
 
+  // An amount off is taken in full, unless there's less than that left to pay.
+  claim if self is :amount_off(offer) and shelf > offer.above {
+    result == min(offer.amount, subtotal)
+  }
+
   // A fraction of a cent goes to the customer, and no more than that.
   claim if self is :percent_off(offer) and shelf > offer.above {
     0 <= result.units * 10_000 - subtotal.units * offer.percent.units < 10_000
@@ -62,6 +67,17 @@ pub fn Promotion.discount(self, shelf: Amount, subtotal: Amount) -> Amount {
     :amount_off(offer) => if shelf > offer.above { min(offer.amount, subtotal) } else { 0 }
     :percent_off(offer) => if shelf > offer.above { percent_of(subtotal, offer.percent) } else { 0 }
   }
+}
+
+// Saving more by deals never raises the final price, so the deals can be chosen first.
+pub proof fn lower_subtotal_is_never_dearer(
+  promotion: Promotion,
+  shelf: Amount,
+  lower: Amount,
+  higher: Amount,
+) {
+  require lower <= higher
+  claim lower - promotion.discount(shelf, lower) <= higher - promotion.discount(shelf, higher)
 }
 
 fn percent_of(amount: Amount, percent: Percent) -> Amount {

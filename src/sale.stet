@@ -24,6 +24,9 @@ pub type Visits = List<Visit>
   where net_refund(it) is not none, "must have refunds that add up to between 0 and a trillion"
 
 fn has_distinct_skus(lines: [Line]) -> Bool {
+  // A return is matched to its line by sku, so a second line would let one unit come back as two.
+  claim result == lines.all_distinct(line => line.sku)
+
   Set.of(lines.map(line => line.sku)).size == lines.size
 }
 
