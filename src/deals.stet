@@ -3,6 +3,7 @@
 import ./money { Amount, Money }
 import ./order { Line, Quantity }
 import ./promotions { Part, Parts, Promotion }
+import ./rules { keeps_the_rules, share_of, stands_for, sets_in, units_for_part, is_listed }
 
 // Each set of units that fills all the parts earns the deal once. A multi-buy has a single part.
 pub data Deal {
@@ -18,6 +19,17 @@ pub type Charge = fixed(Amount) | dearest(units: Quantity)
 pub data Pick { deal: Size, part: Size, line: Size, count: Quantity }
 
 pub fn deals_among(promotions: [Promotion]) -> List<Deal> {
+  // Each multi-buy and bundle becomes one deal with the same terms, and there are no others.
+  claim every deal in result {
+    deal.promotion < promotions.size and stands_for(deal, promotions[deal.promotion])
+  }
+
+  claim every at, promotion in promotions {
+    if promotion is :multi_buy(_) | :bundle(_) { result.any(deal => deal.promotion == at) }
+  }
+
+  claim result.all_distinct(deal => deal.promotion)
+
   var deals = List<Deal>()
   for at, promotion in promotions {
     match promotion {
@@ -36,7 +48,11 @@ pub fn deals_among(promotions: [Promotion]) -> List<Deal> {
 
 // Whether the plan gives each deal only whole sets of its own products, and uses no unit twice.
 pub fn is_allowed(plan: [Pick], basket: [Line], deals: [Deal]) -> Bool {
-  for pick in plan {
+  claim result == keeps_the_rules(plan, basket, deals)
+
+  for at, pick in plan {
+    invariant every earlier in plan[..at] { is_listed(earlier, basket, deals) }
+
     part = deals.get(pick.deal)?.parts.get(pick.part) else return false
     line = basket.get(pick.line) else return false
     if not part.skus.has(line.sku) { return false }
@@ -60,11 +76,17 @@ pub fn is_allowed(plan: [Pick], basket: [Line], deals: [Deal]) -> Bool {
 }
 
 fn units_in_part(picks: [Pick], part: Size) -> Int {
+  claim result == units_for_part(picks, part)
+
   picks.sum(pick => if pick.part == part { pick.count } else { 0 })
 }
 
 // How many times this deal's picks earn it.
-pub fn Deal.sets(self, picks: [Pick]) -> Int { units_in_part(picks, 0) / @parts[0].quantity }
+pub fn Deal.sets(self, picks: [Pick]) -> Int {
+  claim result == sets_in(picks, self)
+
+  units_in_part(picks, 0) / @parts[0].quantity
+}
 
 // What this deal's picks save on their shelf price. They have to be from an allowed plan.
 pub fn Deal.saving(self, picks: [Pick], basket: [Line]) -> Money {

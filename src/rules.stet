@@ -1,0 +1,51 @@
+// The rules of multi-buys and bundles, as the claims state them. None of this is ever run, so it
+// can go a unit at a time. It calls none of the code that it judges.
+import ./deals { Deal, Pick }
+import ./order { Line, Quantity }
+import ./promotions { Part, Promotion }
+
+// Whether the deal has this promotion's terms.
+pub spec fn stands_for(deal: Deal, promotion: Promotion) -> Bool {
+  match promotion {
+    :multi_buy(offer) => deal.parts == [Part { skus: offer.skus, quantity: offer.buy }]
+      and deal.charge == :dearest(offer.pay_for)
+    :bundle(offer) => deal.parts == offer.parts and deal.charge == :fixed(offer.price)
+    :amount_off(_) | :percent_off(_) => false
+  }
+}
+
+// Whether the plan gives each deal only whole sets of its own products, and uses no unit twice.
+pub spec fn keeps_the_rules(plan: [Pick], basket: [Line], deals: [Deal]) -> Bool {
+  every pick in plan { is_listed(pick, basket, deals) }
+    and every at, line in basket { units_from_line(plan, at) <= line.quantity }
+    and every at, deal in deals { are_whole_sets(share_of(plan, at), deal) }
+}
+
+// Whether the pick's product is one that its part of its deal lists.
+pub spec fn is_listed(pick: Pick, basket: [Line], deals: [Deal]) -> Bool {
+  pick.line < basket.size
+    and pick.deal < deals.size
+    and pick.part < deals[pick.deal].parts.size
+    and deals[pick.deal].parts[pick.part].skus.has(basket[pick.line].sku)
+}
+
+// One deal's picks.
+pub spec fn share_of(plan: [Pick], deal: Int) -> [Pick] { plan.filter(pick => pick.deal == deal) }
+
+pub spec fn units_from_line(picks: [Pick], line: Int) -> Int {
+  picks.sum(pick => if pick.line == line { pick.count } else { 0 })
+}
+
+pub spec fn units_for_part(picks: [Pick], part: Int) -> Int {
+  picks.sum(pick => if pick.part == part { pick.count } else { 0 })
+}
+
+pub spec fn sets_in(picks: [Pick], deal: Deal) -> Int {
+  units_for_part(picks, 0) / deal.parts[0].quantity
+}
+
+pub spec fn are_whole_sets(picks: [Pick], deal: Deal) -> Bool {
+  every at, part in deal.parts {
+    units_for_part(picks, at) == sets_in(picks, deal) * part.quantity
+  }
+}
