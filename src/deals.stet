@@ -1,9 +1,14 @@
 // Deals are the promotions that use up items: multi-buys and bundles. This module says which ways
 // of sharing a basket among them are allowed, and what each way saves.
+part proofs/deals
+
 import ./money { Amount, Money }
 import ./order { Line, Quantity }
 import ./promotions { Part, Parts, Promotion }
-import ./rules { keeps_the_rules, share_of, stands_for, sets_in, units_for_part, is_listed }
+import ./rules {
+  has_dearest_first, cents_saved, copies, free_cents, unit_prices, keeps_the_rules, share_of,
+  stands_for, sets_in, units_for_part, units_from_line, is_listed,
+}
 
 // Each set of units that fills all the parts earns the deal once. A multi-buy has a single part.
 pub data Deal {
@@ -11,6 +16,11 @@ pub data Deal {
   parts: Parts,
   charge: Charge,
 }
+  where if charge is :dearest(pay_for) {
+    parts.size == 1 and pay_for < parts[0].quantity
+  } else {
+    true
+  }
 
 // What one set costs.
 pub type Charge = fixed(Amount) | dearest(units: Quantity)
@@ -90,15 +100,37 @@ pub fn Deal.sets(self, picks: [Pick]) -> Int {
 
 // What this deal's picks save on their shelf price. They have to be from an allowed plan.
 pub fn Deal.saving(self, picks: [Pick], basket: [Line]) -> Money {
+  claim if has_dearest_first(basket) { result.units == cents_saved(picks, self, basket) }
+
   match @charge {
-    :fixed(price) => picks.sum(pick => basket[pick.line].price * pick.count) - price * @sets(picks)
+    :fixed(price) => {
+      proof sum_by_pick(picks, basket, cents => cents)
+      picks.sum(pick => basket[pick.line].price * pick.count) - price * @sets(picks)
+    }
     :dearest(pay_for) => {
       // Forming sets from the dearest unit down makes each free unit as dear as it can be.
+      row = picks.sorted_by(pick => -basket[pick.line].price)
+      buy = @parts[0].quantity
       var saving: Money = 0, taken = 0
-      for pick in picks.sorted_by(pick => -basket[pick.line].price) {
-        saving += basket[pick.line].price
-          * free_units(taken, pick.count, @parts[0].quantity, pay_for)
+      for at, pick in row {
+        invariant taken == prices_by_pick(row[..at], basket).size
+        invariant saving.units == free_cents(prices_by_pick(row[..at], basket), buy, pay_for)
+
+        proof free_cents_of_copies(
+          prices_by_pick(row[..at], basket),
+          cents_at(basket, pick.line),
+          pick.count,
+          buy,
+          pay_for,
+        )
+        saving += basket[pick.line].price * free_units(taken, pick.count, buy, pay_for)
         taken += pick.count
+      }
+
+      prove if has_dearest_first(basket) {
+        prices_by_pick(row, basket) == unit_prices(picks, basket)
+      } by {
+        sorted_picks_follow_the_basket(row, picks, basket)
       }
 
       saving
@@ -113,5 +145,8 @@ pub fn free_units(taken: Int, count: Int, buy: Quantity, pay_for: Quantity) -> I
 }
 
 fn free_in_first(units: Int, buy: Quantity, pay_for: Quantity) -> Int {
+  claim if units >= 0 and pay_for <= buy { result == free_places(units, buy, pay_for) }
+
+  proof free_places_by_sets(units, buy, pay_for)
   units / buy * (buy - pay_for) + max(units % buy - pay_for, 0)
 }

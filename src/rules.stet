@@ -49,3 +49,33 @@ pub spec fn are_whole_sets(picks: [Pick], deal: Deal) -> Bool {
     units_for_part(picks, at) == sets_in(picks, deal) * part.quantity
   }
 }
+
+// What a deal's picks save on their shelf price, in cents, if the basket has its dearest line
+// first.
+pub spec fn cents_saved(picks: [Pick], deal: Deal, basket: [Line]) -> Int {
+  prices = unit_prices(picks, basket)
+  match deal.charge {
+    :fixed(price) => prices.sum() - price.units * sets_in(picks, deal)
+    :dearest(pay_for) => free_cents(prices, deal.parts[0].quantity, pay_for)
+  }
+}
+
+// What a multi-buy gives away of a row of units: in each `buy`, those after the first `pay_for`.
+pub spec fn free_cents(prices: [Int], buy: Quantity, pay_for: Quantity) -> Int {
+  last = prices.last() else return 0
+  earlier = prices[..prices.size - 1]
+  free_cents(earlier, buy, pay_for) + if earlier.size % buy >= pay_for { last } else { 0 }
+}
+
+// The shelf price of each picked unit, in cents, in the basket's order.
+pub spec fn unit_prices(picks: [Pick], basket: [Line]) -> [Int] {
+  last = basket.last() else return []
+  earlier = basket[..basket.size - 1]
+  unit_prices(picks, earlier) + copies(last.price.units, units_from_line(picks, earlier.size))
+}
+
+pub spec fn copies(cents: Int, count: Int) -> [Int] { range_list(0, count).map(_ => cents) }
+
+pub spec fn has_dearest_first(basket: [Line]) -> Bool {
+  every at in 1..basket.size { basket[at - 1].price >= basket[at].price }
+}
