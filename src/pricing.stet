@@ -1,12 +1,22 @@
 // The cheapest price of a basket of items: deals first, and then one threshold discount. A lower
 // subtotal never ends in a higher price, so the two can be chosen one after the other.
-import ./deals { deals_among, is_allowed }
+import ./deals { Deal, Pick, deals_among, is_allowed }
 import ./money { Amount }
 import ./order { Line, shelf_total }
 import ./promotions { Promotion }
+import ./rules {
+  are_whole_sets, is_listed, unit_prices, units_for_part, cents_saved, cents_saved_by,
+  has_dearest_first, keeps_the_rules, sets_in, share_of,
+}
 import ./search { best_plan }
 
-pub data Pricing { shelf: Amount, applied: List<Applied>, total: Amount }
+pub data Pricing {
+  shelf: Amount,
+  plan: List<Pick>,  // the units that went to each deal, with lines counted from the dearest
+  subtotal: Amount,  // after deals
+  applied: List<Applied>,
+  total: Amount,
+}
 
 // A promotion that lowered the price.
 pub data Applied {
@@ -24,30 +34,98 @@ pub fn price(basket: [Line], promotions: [Promotion]) -> Pricing {
   // The savings that are shown account for every cent of the difference.
   claim result.shelf - result.applied.sum(applied => applied.saving) == result.total
 
-  shelf = shelf_total(basket) else panic("an order's total is checked when it's read")
-  var applied = best_deals(basket, promotions)
-  var total: Amount = shelf - applied.sum(deal => deal.saving)
-  if best_discount(promotions, shelf, total) is some(discount) {
-    total -= discount.saving
-    applied.push(discount)
+  // The deals take off just what the search's plan earns, and that plan keeps the rules.
+  claim result.plan == best_plan(dearest_first(basket), deals_among(promotions))
+  claim keeps_the_rules(result.plan, dearest_first(basket), deals_among(promotions))
+  claim result.subtotal.units
+    == result.shelf.units
+      - cents_saved_by(result.plan, dearest_first(basket), deals_among(promotions))
+
+  // Then at most one threshold discount comes off, and no other would take off more.
+  claim result.total == result.subtotal or any promotion in promotions {
+    result.total == result.subtotal - promotion.discount(result.shelf, result.subtotal)
   }
 
-  Pricing { shelf, applied, total }
-}
+  claim every promotion in promotions {
+    result.total <= result.subtotal - promotion.discount(result.shelf, result.subtotal)
+  }
 
-fn best_deals(basket: [Line], promotions: [Promotion]) -> List<Applied> {
-  lines = basket.sorted_by(line => -line.price)
+  // Each saving that's shown is one that the basket earns, and no promotion is shown twice.
+  claim every applied in result.applied {
+    is_earned_deal(applied, result.plan, dearest_first(basket), deals_among(promotions))
+      or is_earned_discount(applied, promotions, result.shelf, result.subtotal)
+  }
+
+  claim result.applied.all_distinct(applied => applied.promotion)
+
+  shelf = shelf_total(basket) else panic("an order's total is checked when it's read")
+  lines = dearest_first(basket)
   deals = deals_among(promotions)
 
   // The search only proposes a plan. It's checked and priced here, by the deals' own rules.
   plan = best_plan(lines, deals)
   if not is_allowed(plan, lines, deals) { panic("the search should only find allowed plans") }
 
+  var applied = applied_deals(plan, lines, deals)
+  subtotal: Amount = shelf - applied.sum(deal => deal.saving)
+  var total = subtotal
+  if best_discount(promotions, shelf, subtotal) is some(discount) {
+    total -= discount.saving
+    applied.push(discount)
+  }
+
+  Pricing { shelf, plan, subtotal, applied, total }
+}
+
+spec fn is_earned_deal(applied: Applied, plan: [Pick], lines: [Line], deals: [Deal]) -> Bool {
+  applied.saving > 0 and applied.times > 0 and any at, deal in deals {
+    applied.promotion == deal.promotion
+      and applied.times == sets_in(share_of(plan, at), deal)
+      and applied.saving.units == cents_saved(share_of(plan, at), deal, lines)
+  }
+}
+
+spec fn is_earned_discount(
+  applied: Applied,
+  promotions: [Promotion],
+  shelf: Amount,
+  subtotal: Amount,
+) -> Bool {
+  applied.saving > 0
+    and applied.times == 1
+    and applied.promotion < promotions.size
+    and applied.saving == promotions[applied.promotion].discount(shelf, subtotal)
+}
+
+pub fn dearest_first(basket: [Line]) -> List<Line> {
+  claim is_permutation(result, basket) and has_dearest_first(result)
+
+  basket.sorted_by(line => -line.price)
+}
+
+fn applied_deals(plan: [Pick], lines: [Line], deals: [Deal]) -> List<Applied> {
+  proved require has_dearest_first(lines), keeps_the_rules(plan, lines, deals)
+  proved require deals.all_distinct(deal => deal.promotion)
+  claim result.sum(applied => applied.saving.units) == cents_saved_by(plan, lines, deals)
+  claim every applied in result { is_earned_deal(applied, plan, lines, deals) }
+  claim result.all_distinct(applied => applied.promotion)
+
   var applied = List<Applied>()
   for at, deal in deals {
+    invariant applied.sum(each => each.saving.units)
+      == range_list(0, at).sum(each => cents_saved(share_of(plan, each), deals[each], lines))
+    invariant every each in applied { is_earned_deal(each, plan, lines, deals) }
+    invariant every each in applied {
+      any earlier in 0..at { deals[earlier].promotion == each.promotion }
+    }
+
+    invariant applied.all_distinct(each => each.promotion)
+
     picks = plan.filter(pick => pick.deal == at)
+    prove picks == share_of(plan, at)
     saving: Amount = deal.saving(picks, lines)
     if saving > 0 {
+      proof no_saving_without_a_set(plan, lines, deals, at)
       applied.push(Applied { promotion: deal.promotion, times: deal.sets(picks), saving })
     }
   }
@@ -62,6 +140,13 @@ fn best_discount(promotions: [Promotion], shelf: Amount, subtotal: Amount) -> Ap
     promotion.discount(shelf, subtotal) <= (result?.saving else 0)
   }
 
+  claim if result is some(best) {
+    is_earned_discount(best, promotions, shelf, subtotal)
+      and every earlier in promotions[..best.promotion] {
+        earlier.discount(shelf, subtotal) < best.saving
+      }
+  }
+
   var best: Applied? = none
   for at, promotion in promotions {
     saving = promotion.discount(shelf, subtotal)
@@ -69,4 +154,18 @@ fn best_discount(promotions: [Promotion], shelf: Amount, subtotal: Amount) -> Ap
   }
 
   best
+}
+
+proof fn no_saving_without_a_set(plan: [Pick], lines: [Line], deals: [Deal], at: Size) {
+  require keeps_the_rules(plan, lines, deals), at < deals.size
+
+  spec picks = share_of(plan, at)
+  claim sets_in(picks, deals[at]) > 0 or cents_saved(picks, deals[at], lines) == 0
+
+  if picks.first() is some(pick) {
+    prove units_for_part(picks, pick.part) > 0
+    prove are_whole_sets(picks, deals[at]) and is_listed(pick, lines, deals)
+  } else {
+    prove unit_prices(picks, lines).size == 0
+  }
 }

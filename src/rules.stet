@@ -79,3 +79,8 @@ pub spec fn copies(cents: Int, count: Int) -> [Int] { range_list(0, count).map(_
 pub spec fn has_dearest_first(basket: [Line]) -> Bool {
   every at in 1..basket.size { basket[at - 1].price >= basket[at].price }
 }
+
+// What all the deals save together, in cents.
+pub spec fn cents_saved_by(plan: [Pick], basket: [Line], deals: [Deal]) -> Int {
+  range_list(0, deals.size).sum(at => cents_saved(share_of(plan, at), deals[at], basket))
+}
