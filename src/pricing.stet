@@ -18,6 +18,12 @@ pub data Pricing {
   total: Amount,
 }
 
+// Whether no promotion is among the applied ones twice, or without having been used.
+pub spec fn Pricing.lists_each_once(self) -> Bool {
+  @applied.all_distinct(applied => applied.promotion)
+    and every applied in @applied { applied.times > 0 }
+}
+
 // A promotion that lowered the price.
 pub data Applied {
   promotion: Size,  // its position among the promotions
@@ -56,7 +62,7 @@ pub fn price(basket: [Line], promotions: [Promotion]) -> Pricing {
       or is_earned_discount(applied, promotions, result.shelf, result.subtotal)
   }
 
-  claim result.applied.all_distinct(applied => applied.promotion)
+  claim result.lists_each_once()
 
   shelf = shelf_total(basket) else panic("an order's total is checked when it's read")
   lines = dearest_first(basket)

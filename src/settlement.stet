@@ -5,14 +5,16 @@ import ./order { Item, Line, can_return, kept_lines, units_of }
 import ./pricing { Pricing, price }
 import ./sale { Sale, net_refund }
 
-pub data Settlement {
-  kept: List<Line>,
-  pricing: Pricing,      // of what's kept
-  at_purchase: Pricing,  // of the whole order, to show which deals survived
-  total_refund: Amount,  // over all visits, including this one
-  refunded_earlier: Amount,
-  refund_now: Refund,  // negative if the customer owes money back
+pub type Settlement {
+  pub readonly kept: List<Line>,
+  pub readonly pricing: Pricing,      // of what's kept
+  pub readonly at_purchase: Pricing,  // of the whole order, to show which deals survived
+  pub readonly total_refund: Amount,  // over all visits, including this one
+  pub readonly refunded_earlier: Amount,
+  pub readonly refund_now: Refund,  // negative if the customer owes money back
 }
+  claim @refunded_earlier + @refund_now == @total_refund
+  claim @pricing.lists_each_once() and @at_purchase.lists_each_once()
 
 // All that has come back, on earlier visits and on this one.
 fn all_returned(sale: Sale, returning: [Item]) -> List<Item> {
@@ -34,6 +36,9 @@ pub fn settle(sale: Sale, returning: [Item]) -> Settlement {
       and result.pricing == price(result.kept, sale.promotions)
       and result.total_refund == max(sale.paid - result.pricing.total, 0)
   }
+
+  // The deals are compared with those of the whole order, under the same promotions.
+  claim if succeeds { result.at_purchase == price(sale.order, sale.promotions) }
 
   // This visit makes up the difference from what has changed hands, in either direction.
   claim if succeeds {

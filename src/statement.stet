@@ -7,15 +7,27 @@ import ./sale { Sale, Visit }
 import ./settlement { Settlement }
 
 pub fn statement(sale: Sale, returning: [Item], settlement: Settlement) -> Text {
-  sections = [
-    kept_section(settlement.kept),
-    deals_section(sale, settlement),
-    totals_section(sale, settlement),
-    remarks_section(sale, settlement),
-    record_section(returning, settlement),
-  ]
+  // No section whose figures are proved below is left out.
+  claim result.starts_with(
+    kept_section(settlement.kept)
+      + "\n"
+      + deals_section(sale, settlement)
+      + "\n"
+      + totals_section(sale, settlement)
+  )
+  claim result.ends_with(record_section(returning, settlement))
 
-  sections.filter(section => not section.is_empty()).join("\n")
+  kept_section(settlement.kept)
+    + "\n"
+    + deals_section(sale, settlement)
+    + "\n"
+    + totals_section(sale, settlement)
+    + set_apart(remarks_section(sale, settlement))
+    + set_apart(record_section(returning, settlement))
+}
+
+fn set_apart(section: Str) -> Text {
+  if section.is_empty() { "" } else { "\n{section}" }
 }
 
 fn kept_section(kept: [Line]) -> Text {
@@ -29,10 +41,32 @@ fn kept_section(kept: [Line]) -> Text {
   "Kept:\n" + unicode.format_table(rows, [:left, :right, :right, :right])
 }
 
-// A row for each promotion that applied at purchase, or applies now.
 fn deals_section(sale: Sale, settlement: Settlement) -> Text {
-  var rows: List<List<Text>> = [["Deals:", "Outcome", "Times", "Saved at purchase", "Saves now"]]
+  spec expected = deal_rows(sale, settlement)
+  claim result == if expected.is_empty() { "Deals: none\n" } else { deals_table(expected) }
+
+  rows = deal_rows(sale, settlement)
+  if rows.is_empty() { "Deals: none\n" } else { deals_table(rows) }
+}
+
+fn deals_table(rows: [List<Text>]) -> Text {
+  heading: List<List<Text>> = [["Deals:", "Outcome", "Times", "Saved at purchase", "Saves now"]]
+  unicode.format_table(heading + rows, [:left, :left, :right, :right, :right])
+}
+
+fn deal_rows(sale: Sale, settlement: Settlement) -> List<List<Text>> {
+  // There's a row for each promotion that applied at purchase or applies now, in the file's order.
+  spec shown = shown_among(sale.promotions.size, settlement)
+  claim result.size == shown.size
+    and every row, at in shown { describes(result[row], at, sale, settlement) }
+
+  var rows = List<List<Text>>()
   for at, promotion in sale.promotions {
+    invariant rows.size == shown_among(at, settlement).size
+    invariant every row, earlier in shown_among(at, settlement) {
+      describes(rows[row], earlier, sale, settlement)
+    }
+
     before = use_of(at, settlement.at_purchase)
     now = use_of(at, settlement.pricing)
     if before.times == 0 and now.times == 0 { continue }
@@ -45,16 +79,47 @@ fn deals_section(sale: Sale, settlement: Settlement) -> Text {
     ])
   }
 
-  if rows.size == 1 { return "Deals: none\n" }
-  unicode.format_table(rows, [:left, :left, :right, :right, :right])
+  rows
+}
+
+// Which of the first promotions applied at purchase, or apply now.
+spec fn shown_among(count: Int, settlement: Settlement) -> [Int] {
+  range_list(0, count).filter(
+    at => settlement.at_purchase.applied.any(applied => applied.promotion == at)
+      or settlement.pricing.applied.any(applied => applied.promotion == at)
+  )
+}
+
+spec fn describes(cells: [Text], at: Int, sale: Sale, settlement: Settlement) -> Bool {
+  if not 0 <= at < sale.promotions.size { return false }
+  before = use_of(at, settlement.at_purchase)
+  now = use_of(at, settlement.pricing)
+  cells.size == 5
+    and cells[0] == "  {sale.promotions[at].title()}"
+    and cells[1] == outcome(before.times, now.times)
+    and cells[2] == "{before.times} -> {now.times}"
+    and cells[3] == "{before.saving}"
+    and cells[4] == "{now.saving}"
 }
 
 fn use_of(promotion: Size, pricing: Pricing) -> Applied {
+  claim if pricing.applied.any(applied => applied.promotion == promotion) {
+    result.promotion == promotion and pricing.applied.has(result)
+  } else {
+    result.times == 0 and result.saving == 0
+  }
+
   pricing.applied.first_where(applied => applied.promotion == promotion)
     else Applied { promotion, times: 0, saving: 0 }
 }
 
 fn outcome(times_before: Int, times_now: Int) -> Str {
+  claim (result == "lost") == (times_now == 0)
+  claim (result == "new") == (times_before == 0 and times_now != 0)
+  claim if times_before > 0 and times_now > 0 {
+    result == if times_now >= times_before { "survived" } else { "partly survived" }
+  }
+
   if times_now == 0 { return "lost" }
   if times_before == 0 { return "new" }
   if times_now < times_before { "partly survived" } else { "survived" }
@@ -69,6 +134,24 @@ test outcome {
 }
 
 fn totals_section(sale: Sale, settlement: Settlement) -> Text {
+  // The customer is told that they owe money just when they've had too much back, and by how much.
+  spec due = settlement.total_refund
+  spec earlier = settlement.refunded_earlier
+  claim result == unicode.format_table(
+    [
+      ["Paid", "{sale.paid}"],
+      ["Price of kept items", "{settlement.pricing.total}"],
+      ["Total refund", "{due}"],
+      ["Refunded earlier", "{earlier}"],
+      if earlier > due {
+        ["CUSTOMER OWES BACK", "{earlier - due}"]
+      } else {
+        ["REFUND NOW", "{due - earlier}"]
+      },
+    ],
+    [:left, :right],
+  )
+
   label = if settlement.refund_now < 0 { "CUSTOMER OWES BACK" } else { "REFUND NOW" }
   rows: List<List<Text>> = [
     ["Paid", "{sale.paid}"],
@@ -105,7 +188,21 @@ fn remarks_section(sale: Sale, settlement: Settlement) -> Text {
 
 // The entry that the next visit needs in the sale file, unless there's nothing to record.
 fn record_section(returning: [Item], settlement: Settlement) -> Text {
+  claim if returning.is_empty() and settlement.total_refund == settlement.refunded_earlier {
+    result == ""
+  } else {
+    result.ends_with("\n  {entry(returning, settlement)}\n")
+  }
+
   if returning.is_empty() and settlement.refund_now == 0 { return "" }
-  visit = Visit { items: copy returning, refunded: settlement.refund_now }
-  "Once it's settled, add this to the sale's \"returns\":\n  {json.encode(visit)}\n"
+  "Once it's settled, add this to the sale's \"returns\":\n  {entry(returning, settlement)}\n"
+}
+
+fn entry(returning: [Item], settlement: Settlement) -> Text {
+  // It reads back as this visit's items, and the money that brings the refunds to their total.
+  claim json.try_decode<Visit>(result) is some(visit)
+    and visit.items == returning
+    and visit.refunded == settlement.total_refund - settlement.refunded_earlier
+
+  json.encode(Visit { items: copy returning, refunded: settlement.refund_now })
 }
