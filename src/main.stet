@@ -43,8 +43,33 @@ fn describe(problem: ReturnError) -> Text {
 }
 
 fn run(options: Options) {
+  // The only output is one statement, for the sale that was read and the items that were typed.
+  claim if succeeds {
+    any read_sale(_) returned sale {
+      any print_statement(settled, returning) returned _ {
+        settled == sale
+          and returning.size == options.items.size
+          and every at, text in options.items { parse_item(text) == returning[at] }
+      }
+    }
+  }
+
+  claim print_statement.calls.size <= 1
+  claim never uses Stdout except [print_statement]
+
   returning = options.items.map(text => read_item(text))
-  sale = read_sale(options.sale)
+  print_statement(read_sale(options.sale), returning)
+}
+
+fn print_statement(sale: Sale, returning: [Item]) {
+  // What's printed is the statement for this return, and a return that's refused prints nothing.
+  claim if succeeds {
+    settle(sale, returning) returns settlement
+      and io.printed() == statement(sale, returning, settlement)
+  }
+
+  claim if fails Failure.refused(_) { io.printed() == "" }
+
   settlement = settle(sale, returning) catch e { fail Failure.refused(describe(e)) }
   io.with_stdout(print => print(statement(sale, returning, settlement))) catch e {
     fail Failure.write_failed("the statement is incomplete: {e}")

@@ -3,7 +3,7 @@
 import ./money { Amount, Refund }
 import ./order { Item, Line, can_return, kept_lines, units_of }
 import ./pricing { Pricing, price }
-import ./sale { Sale, net_refund }
+import ./sale { Sale, Visit, net_refund }
 
 pub type Settlement {
   pub readonly kept: List<Line>,
@@ -86,5 +86,31 @@ pub proof fn only_the_items_matter(a: Sale, last_of_a: [Item], b: Sale, last_of_
 
   claim if settle(a, last_of_a) returns first and settle(b, last_of_b) returns second {
     first.total_refund == second.total_refund
+  }
+}
+
+// Once a visit is recorded as it was settled, the same items are kept and nothing more is due.
+pub proof fn recording_a_visit_settles_it(sale: Sale, visit: Visit, updated: Sale) {
+  require updated == Sale { ..sale, returns: updated.returns }
+  require updated.returns == sale.returns + [visit]
+
+  claim if settle(sale, visit.items) returns first
+      and visit.refunded == first.refund_now
+      and settle(updated, []) returns second {
+    second.kept == first.kept and second.refund_now == 0
+  }
+
+  prove every sku: Text {
+    updated.returns.sum(each => units_of(each.items, sku))
+      == sale.returns.sum(each => units_of(each.items, sku)) + units_of(visit.items, sku)
+  }
+
+  if settle(sale, visit.items) returns first and settle(updated, []) returns second {
+    prove every line in sale.order {
+      units_of(all_returned(updated, []), line.sku)
+        == units_of(all_returned(sale, visit.items), line.sku)
+    }
+
+    prove second.kept == first.kept
   }
 }
