@@ -1,0 +1,165 @@
+// Random sales, taken through the real command a visit at a time, as a clerk would. Each statement
+// is read back from its text, and compared with the brute-force model.
+import random
+import server/scenarios { run_command }
+import ./main
+import ./model
+import ./money { Money }
+import ./order { Line }
+import ./promotions { Promotion }
+
+// The file is spelled out here as README.md gives it, so that a change to the format is noticed.
+data SaleFile { order: List<Line>, paid: Money, promotions: List<Promotion>, entries: List<Text> }
+
+fn SaleFile.text(self) -> Text {
+  lines = @order.map(
+    line => "\{\"sku\": \"{line.sku}\", \"price\": {line.price}, \"quantity\": {line.quantity}}"
+  )
+  offers =
+    List.filled_by(@promotions.size, at => "\{\"name\": \"#{at}\", {terms_of(@promotions[at])}}")
+  """
+    \{"order": [{lines.join(",")}], "paid": {@paid},
+     "promotions": [{offers.join(",")}], "returns": [{@entries.join(",")}]}
+    """
+}
+
+fn terms_of(promotion: Promotion) -> Text {
+  match promotion {
+    :multi_buy(offer) => "\"type\": \"multi_buy\", {skus_member(offer.skus)}, \"buy\": {offer.buy}, \"pay_for\": {offer.pay_for}"
+    :bundle(offer) => {
+      parts = offer.parts.map(part => "\{{skus_member(part.skus)}, \"quantity\": {part.quantity}}")
+      "\"type\": \"bundle\", \"price\": {offer.price}, \"parts\": [{parts.join(",")}]"
+    }
+    :amount_off(offer) =>
+      "\"type\": \"amount_off\", \"above\": {offer.above}, \"amount\": {offer.amount}"
+    :percent_off(offer) =>
+      "\"type\": \"percent_off\", \"above\": {offer.above}, \"percent\": {offer.percent}"
+  }
+}
+
+fn skus_member(skus: [Text]) -> Text { "\"skus\": [{skus.map(sku => "\"{sku}\"").join(",")}]" }
+
+// The statement's sections, as lines with one space between their words.
+fn sections_of(statement: Str) -> List<List<Text>> {
+  statement.split_text("\n\n")
+    .map(section => section.lines().map(line => line.words().list().join(" ")))
+}
+
+fn shelf_price(lines: [Line]) -> Money { lines.sum(line => line.price * line.quantity) }
+
+fn expect_kept(section: [Text], kept: [Line]) {
+  rows = kept
+    .filter(line => line.quantity > 0)
+    .map(line => "{line.sku} {line.quantity} x {line.price} {line.price * line.quantity}")
+  expect section[0] == if rows.is_empty() { "Kept: nothing" } else { "Kept:" }
+  expect section[1..] == rows
+}
+
+// When combinations tie, the model can't say which is shown. So this checks that each column adds
+// up to the model's saving, and that each row is one that its own promotion could give.
+fn expect_deals(section: [Text], sale: SaleFile, kept: [Line]) {
+  var saved_before: Money = 0, saved_now: Money = 0, last_shown = -1
+  for row in section[1..] {
+    words = row.words().list()
+    at = number(words[0].trim_prefix("#"))
+    expect at > last_shown
+    last_shown = at
+
+    [times_before, "->", times_now, before, now] =
+      words.last_items(5) else panic("a row has five figures")
+    expect words[1..words.size - 5].join(" ")
+      == expected_outcome(number(times_before), number(times_now))
+    expect_possible(sale.promotions[at], sale.order, number(times_before), money(before))
+    expect_possible(sale.promotions[at], kept, number(times_now), money(now))
+    saved_before += money(before)
+    saved_now += money(now)
+  }
+
+  expect section[0]
+    == if section.size == 1 {
+      "Deals: none"
+    } else {
+      "Deals: Outcome Times Saved at purchase Saves now"
+    }
+
+  expect saved_before == shelf_price(sale.order) - model.cheapest_price(sale.order, sale.promotions)
+  expect saved_now == shelf_price(kept) - model.cheapest_price(kept, sale.promotions)
+}
+
+table expected_outcome(times_before: Int, times_now: Int) -> Str {
+  0 | 0 => "shouldn't be shown"
+  0 | _ => "new"
+  _ | 0 => "lost"
+  _ | _ => if times_now >= times_before { "survived" } else { "partly survived" }
+}
+
+// No promotion saves more beside others than it would alone.
+fn expect_possible(promotion: Promotion, basket: [Line], times: Int, saving: Money) {
+  expect (times > 0) == (saving > 0)
+  expect saving <= shelf_price(basket) - model.cheapest_price(basket, [copy promotion])
+}
+
+fn number(text: Str) -> Int { text.to_int() else panic("{text} should be a number") }
+fn money(text: Str) -> Money { Money.units(number(text.replace(".", ""))) }
+
+// Returns some of the kept units, and pastes the printed entry into the file. `held` is what the
+// customer has had back so far.
+fn visit(edit sale: SaleFile, edit kept: List<Line>, edit held: Money, edit rng: random.Rng) {
+  var arguments = "-"
+  for edit line in kept {
+    count = if rng.chance(0.5) { rng.between(0, line.quantity) } else { 0 }
+    line.quantity -= count
+    if count > 0 { arguments.add(" {line.sku}={count}") }
+  }
+
+  run = run_command(arguments, input: sale.text())
+  expect run.exit_code == 0 and run.stderr == ""
+  sections = sections_of(run.stdout)
+  expect_kept(sections[0], kept)
+  expect_deals(sections[1], sale, kept)
+
+  price = model.cheapest_price(kept, sale.promotions)
+  due = max(sale.paid - price, 0)
+  expect sections[2] == [
+    "Paid {sale.paid}",
+    "Price of kept items {price}",
+    "Total refund {due}",
+    "Refunded earlier {held}",
+    if held > due { "CUSTOMER OWES BACK {held - due}" } else { "REFUND NOW {due - held}" },
+  ]
+
+  expect run.stdout.contains("Note: the whole order")
+    == (sale.paid != model.cheapest_price(sale.order, sale.promotions))
+  expect run.stdout.contains("Note: the kept items cost more") == (price > sale.paid)
+  expect run.stdout.contains("Note: the earlier refunds") == (held > due)
+
+  has_entry = arguments != "-" or held != due
+  expect run.stdout.contains("add this to the sale's") == has_entry
+  if has_entry { sale.entries.push(sections[sections.size - 1][1]) }
+  held = due
+
+  // Now and then, a clerk hands out too much.
+  if rng.chance(0.2) {
+    extra = Money.units(rng.between(1, 500))
+    sale.entries.push("\{\"items\": [], \"refunded\": {extra}}")
+    held += extra
+  }
+}
+
+test "every statement on the way to a full return agrees with the model" (seed: u64)
+    with scenarios {
+  var rng = random.new(seed)
+  order = model.random_order(edit rng)
+  promotions = model.random_promotions(edit rng)
+  paid = if rng.chance(0.7) {
+    model.cheapest_price(order, promotions)
+  } else {
+    Money.units(rng.below(5000))
+  }
+
+  scenarios.run(main.main, autostart: false, () => {
+    var sale = SaleFile { order, paid, promotions, entries: [] }, kept = copy order, held: Money = 0
+    while kept.any(line => line.quantity > 0) { visit(edit sale, edit kept, edit held, edit rng) }
+    visit(edit sale, edit kept, edit held, edit rng)
+  })
+}
