@@ -192,6 +192,30 @@ test "the printed entry, once it's added to the file, leaves nothing to settle" 
   })
 }
 
+test "the printed entry reads back, whatever the sku" with scenarios {
+  sku = each(`a"b`, `a\b`, "size=9", "-x", " a ", "é漢😀")
+  sale =
+    "\{\"order\": [\{\"sku\": {json.encode(sku)}, \"price\": 5}], \"paid\": 5, \"returns\": []}"
+  with_sale(sale, () => {
+    printed = run_command("sale.json -- '{sku}=1'").stdout
+    entry = printed.lines().last() else panic("there's a statement")
+    output = run_command("-", input: sale.replace("[]", "[{entry}]")).stdout
+    expect output.starts_with("Kept: nothing\n")
+    expect output.ends_with("Refunded earlier     5.00\nREFUND NOW           0.00\n")
+  })
+}
+
+// Either of these, if it were read as no returns, would let the same items be refunded again.
+test "earlier returns can't be hidden by a null or by a second list" with scenarios {
+  with_sale(plain_sale, () => {
+    expect_rejected(`"order": [], "paid": 0, "returns": null`, `"returns": is null`)
+    expect_rejected(
+      `"order": [], "paid": 0, "returns": [], "returns": []`,
+      `"returns": appears twice`,
+    )
+  })
+}
+
 test "a promotion that makes no sense is rejected" with scenarios {
   with_sale(plain_sale, () => {
     for (promotion, message) in [
