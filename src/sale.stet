@@ -1,6 +1,6 @@
 // All that's known about a sale before this visit. These types are the sale file's format.
 import json { Json }
-import ./money { Amount, Money, Refund }
+import ./money { Amount, Money, Refund, max_amount }
 import ./order { Item, Line, shelf_total }
 import ./promotions { Promotion }
 
@@ -33,8 +33,8 @@ fn has_distinct_skus(lines: [Line]) -> Bool {
 // What the customer has had back, less what they've repaid, or none if that isn't an Amount.
 pub fn net_refund(visits: [Visit]) -> Amount? {
   claim if result is some(net) { net == visits.sum(visit => visit.refunded) }
+  claim (result is not none) == (0 <= visits.sum(visit => visit.refunded) <= max_amount)
 
-  var net: Refund = 0
-  for visit in visits { net = try Refund.of(net + visit.refunded) }
-  Amount.of(net)
+  cents = visits.sum(visit => i128(visit.refunded.units))
+  Amount.of(Money.units(try Int.of(cents)))
 }
