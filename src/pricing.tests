@@ -1,6 +1,8 @@
 import random
 import ./bulk_model { PriceList }
 import ./model
+import ./money { Money }
+import ./order { Sku }
 import ./samples { amount_off, any_of, bundle, line, multi_buy, percent_off }
 
 test "only the best threshold discount applies" {
@@ -102,4 +104,36 @@ test "the better deal gives up a set if that lets its rival save more" {
     Applied { promotion: 0, times: 99, saving: 297 },
     Applied { promotion: 1, times: 2, saving: 4 },
   ]
+}
+
+fn prefixed(prefix: Str, skus: [Sku]) -> List<Sku> { skus.map(sku => "{prefix}{sku}") }
+
+// The same deal for the products whose skus have this prefix, or none for a threshold discount.
+fn deal_for(prefix: Str, promotion: Promotion) -> Promotion? {
+  match promotion {
+    :multi_buy(offer) => multi_buy(prefixed(prefix, offer.skus), offer.buy, offer.pay_for)
+    :bundle(offer) => bundle(
+      offer.price,
+      offer.parts.map(part => any_of(prefixed(prefix, part.skus), part.quantity)),
+    )
+    :amount_off(_) | :percent_off(_) => none
+  }
+}
+
+// Neither model can price 50 products, but departments that share no deal can be priced one by one.
+test "an order from ten departments costs the sum of their cheapest prices" (seed: u64) {
+  var rng = random.new(seed)
+  var basket = List<Line>(), promotions = List<Promotion>(), expected: Money = 0
+  for department in 0..10 {
+    prefix = "{department}-"
+    lines = model.random_order(edit rng).map(each => Line { ..each, sku: "{prefix}{each.sku}" })
+    deals = model.random_promotions(edit rng).filter_map(promotion => deal_for(prefix, promotion))
+    expected += PriceList(lines, deals).cheapest_price(lines)
+    basket.append(lines)
+    promotions.append(deals)
+  }
+
+  rng.shuffle(edit basket)
+  rng.shuffle(edit promotions)
+  expect price(basket, promotions).total == expected
 }
