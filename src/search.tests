@@ -1,4 +1,5 @@
 import random
+import ./bulk_model { PriceList }
 import ./deals { deals_among, is_allowed }
 import ./model
 import ./money { Money }
@@ -27,4 +28,16 @@ test "neither the tolls nor the split into groups changes the saving" (seed: u64
     tolls = List.filled_by(basket.size, _ => Size(rng.between(0, most_cents)))
     expect saving_of(search(contenders, basket, tolls), basket, deals) == best
   }
+}
+
+// Well-chosen tolls seldom leave many units unused, so they can hide a slip in the regret.
+test "the search finds the best plan for many units, whatever the tolls" (seed: u64) {
+  var rng = random.new(seed)
+  basket = bulk_model.random_order(edit rng, products: 1, most_each: 100)
+  promotions = bulk_model.random_rivals(edit rng, basket)
+    .filter(promotion => promotion is :multi_buy(_) | :bundle(_))
+  deals = deals_among(promotions)
+  plan = search(contenders_among(deals, basket), basket, [Size(rng.between(0, 2000))])
+  expect basket[0].price * basket[0].quantity - saving_of(plan, basket, deals)
+    == PriceList(basket, promotions).cheapest_price(basket)
 }
