@@ -65,10 +65,29 @@ decimal places, and amounts and the order's total go up to a trillion.
   prices of the kept items.
 - A percentage is rounded once, on the whole basket, and the fraction of a cent goes to the customer.
 
-The search is exact, and has no time limit. Random orders of 50 products, up to three of each, under
-20 overlapping deals took less than a second, and a million units under two deals took a few. But
-the problem is NP-hard: with dozens of deals that compete for the same items, or dozens of each
-product under many deals, some orders take minutes and gigabytes, or don't finish.
+## Orders that are too slow
+
+The search is exact, and has no limit on time or memory. The problem is NP-hard, and **one deal on a
+few products can be enough** for it to take minutes and gigabytes, or never finish. What costs most
+is a bundle with several parts over large quantities, above all if its parts list the same products.
+Every visit prices the whole order too, so a slow order stays slow however much of it comes back.
+
+These were measured by hand. A run was stopped at 10 seconds or 4 GB.
+
+| Order | Deals | Result |
+|-|-|-|
+| 4 products, a million of each | One multi-buy | 2 s and 0.7 GB |
+| 4 products, 20 of each | One bundle of three parts, which each list all four | 1 s, but stopped at 50 of each |
+| 4 products, 2,000 of each | One bundle of two parts, with two products each | 1 s, but stopped at 5,000 of each |
+| 1 product, 100,001 units | 3 for 2, and 6 for 4 | Stopped |
+| 4 products, up to 20 of each | 3 random overlapping deals | All of 20 orders under 1 s |
+| The same, up to 100 of each | The same | 1 of 20 stopped |
+| The same, up to 500 of each | The same | 8 to 10 of 20 stopped |
+| 50 products, up to 3 of each | 20 random deals, with up to 4 products in a part | All of 20 orders under 1 s |
+| The same | The same, with up to 50 products in a part | 6 of 20 stopped |
+
+If a bundle's parts all list the same products, write them as one part with a `quantity`. That's the
+same deal, and the second row then takes 0.01 s, even with 500 of each.
 
 ## What's proved, and what's only tested
 
