@@ -6,8 +6,8 @@ import ./money { Amount, Money }
 import ./order { Line, Quantity }
 import ./promotions { Part, Parts, Promotion }
 import ./rules {
-  has_dearest_first, cents_saved, copies, free_cents, unit_prices, keeps_the_rules, share_of,
-  stands_for, sets_in, units_for_part, units_from_line, is_listed,
+  cents_saved, copies, free_cents, has_dearest_first, is_listed, keeps_the_rules, sets_in, share_of,
+  stands_for, unit_prices, units_for_part, units_from_line,
 }
 
 // Each set of units that fills all the parts earns the deal once. A multi-buy has a single part.

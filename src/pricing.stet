@@ -1,12 +1,14 @@
 // The cheapest price of a basket of items: deals first, and then one threshold discount. A lower
 // subtotal never ends in a higher price, so the two can be chosen one after the other.
+part proofs/pricing
+
 import ./deals { Deal, Pick, deals_among, is_allowed }
 import ./money { Amount }
 import ./order { Line, shelf_total }
 import ./promotions { Promotion }
 import ./rules {
-  are_whole_sets, is_listed, unit_prices, units_for_part, cents_saved, cents_saved_by,
-  has_dearest_first, keeps_the_rules, sets_in, share_of,
+  are_whole_sets, cents_saved, cents_saved_by, has_dearest_first, is_listed, keeps_the_rules,
+  sets_in, share_of, unit_prices, units_for_part,
 }
 import ./search { best_plan }
 
@@ -103,7 +105,7 @@ spec fn is_earned_discount(
     and applied.saving == promotions[applied.promotion].discount(shelf, subtotal)
 }
 
-pub fn dearest_first(basket: [Line]) -> List<Line> {
+fn dearest_first(basket: [Line]) -> List<Line> {
   claim is_permutation(result, basket) and has_dearest_first(result)
 
   basket.sorted_by(line => -line.price)
@@ -160,18 +162,4 @@ fn best_discount(promotions: [Promotion], shelf: Amount, subtotal: Amount) -> Ap
   }
 
   best
-}
-
-proof fn no_saving_without_a_set(plan: [Pick], lines: [Line], deals: [Deal], at: Size) {
-  require keeps_the_rules(plan, lines, deals), at < deals.size
-
-  spec picks = share_of(plan, at)
-  claim sets_in(picks, deals[at]) > 0 or cents_saved(picks, deals[at], lines) == 0
-
-  if picks.first() is some(pick) {
-    prove units_for_part(picks, pick.part) > 0
-    prove are_whole_sets(picks, deals[at]) and is_listed(pick, lines, deals)
-  } else {
-    prove unit_prices(picks, lines).size == 0
-  }
 }
