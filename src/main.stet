@@ -43,7 +43,7 @@ fn describe(problem: ReturnError) -> Text {
 }
 
 fn run(options: Options) {
-  // The only output is one statement, for the sale that was read and the items that were typed.
+  // The statement is for the sale that was read and the items that were typed.
   claim if succeeds {
     any read_sale(_) returned sale {
       any print_statement(settled, returning) returned _ {
@@ -53,9 +53,6 @@ fn run(options: Options) {
       }
     }
   }
-
-  claim print_statement.calls.size <= 1
-  claim never uses Stdout except [print_statement]
 
   returning = options.items.map(text => read_item(text))
   print_statement(read_sale(options.sale), returning)
@@ -68,7 +65,8 @@ fn print_statement(sale: Sale, returning: [Item]) {
       and io.printed() == statement(sale, returning, settlement)
   }
 
-  claim if fails Failure.refused(_) { io.printed() == "" }
+  claim if settle failed _ { fails Failure.refused(_) and io.printed() == "" }
+  claim if fails Failure.refused(_) { settle failed _ }
 
   settlement = settle(sale, returning) catch e { fail Failure.refused(describe(e)) }
   io.with_stdout(print => print(statement(sale, returning, settlement))) catch e {
@@ -82,6 +80,13 @@ fn report_error(exit_code: u8, message: Str) -> u8 {
 }
 
 fn main() -> u8 {
+  // Nothing is printed but the help, or one statement.
+  claim never uses Stdout except [print_statement, cli.read, cli.report]
+  claim print_statement.calls.size <= 1
+
+  // Exiting with 0 means that the statement, or the help, was printed.
+  claim if result == 0 { run returned _ or cli.report called }
+
   options = cli.read<Options>("refund") catch e { return cli.report(e) }
   run(options) catch failure {
     return match failure {
