@@ -7,6 +7,8 @@
 - **What if the payment isn't the order's cheapest price?** The spec's formula is followed as it
   stands. An overcharge comes back with the first refund, and an underpayment (a coupon that isn't
   among the promotions, say) is taken out of it.
+- **Should an order that's too slow to price be refused?** The spec gives no limit, so the search
+  runs until it ends or memory runs out. README.md shows that small orders can get there.
 
 ## Rules that must always hold
 1. I get back, in total, what I paid minus the price of what I keep: never less than nothing, and

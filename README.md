@@ -91,20 +91,47 @@ same deal, and the second row then takes 0.01 s, even with 500 of each.
 
 ## What's proved, and what's only tested
 
-**Proved,** for every sale on which the calculation finishes:
+**Proved,** for every sale on which the calculation finishes. That it finishes, without a panic,
+isn't proved.
+
+*The refund*
 - The total refund is the payment less the price found for the kept items, and is never below zero
   or above the payment.
 - This visit's refund, or the money owed back, brings the earlier refunds to exactly that total.
+  Once the visit is recorded, nothing more is due.
 - Returning everything gives back every cent.
 - The same returns end at the same total, in any order and over any number of visits.
 - A return is refused exactly when, counting earlier visits, it has an item that wasn't bought or
   more of one than was bought.
-- Kept items never cost more than their shelf price, and the savings add up to the difference.
-- A threshold discount needs spending above its threshold, and a percentage is rounded in the
-  customer's favor by less than a cent.
 
-**Checked on every run:** each deal gets only whole sets of its own products, and no unit is used twice.
+*The price*
+- It's the shelf price, less just what the units that the search gave to each deal earn under that
+  promotion's terms, less the largest threshold discount. [src/rules.stet](src/rules.stet) states
+  those terms. A multi-buy's units form sets from the dearest down.
+- Each saving belongs to a promotion that the items earn, no promotion is counted twice, and the
+  savings add up to the difference from the shelf price.
+- A threshold discount needs spending above its threshold. An amount off is then taken in full, or
+  as far as zero, and a percentage is rounded in the customer's favor by less than a cent.
+- Saving more by deals never raises the price after a threshold discount.
 
-**Only tested:** that the price found is the cheapest, and what each deal saves, against a
-brute-force pricer on random orders of up to nine units. Reading the file and the command line, and
-printing the statement, are only tested too.
+*The statement*
+- What's printed is one statement, for the sale that was read and the items that were typed. A
+  refused return prints none.
+- Its five totals are the settlement's. It says "CUSTOMER OWES BACK" exactly when the earlier refunds
+  come to more than the total, and gives the difference.
+- Each promotion that applied at purchase or applies now has one row, with its times, its savings
+  and the outcome that follows from those times.
+- The entry to add is there whenever items or money change hands, and reads back as just those.
+
+**Checked on every run:** each deal gets only whole sets of its own products, and no unit is used
+twice. The check is proved to test exactly that, and the program panics if the search fails it.
+
+**Only tested:**
+- **That the price is the cheapest.** The proofs stop at the search, so one that missed a deal would
+  pass them. It's compared with two slow pricers that share no code with it, on random orders: up to
+  nine units by brute force, 500 units of one product, 40 each of two, 8 each of four, 2 each of
+  eight, and 50 products in ten groups that share no deal. Beyond those sizes there are just the
+  fixed cases in test/large.sh, and one of 703 units.
+- Reading the file and the command line, the exit codes, the list of kept items, the notes, the
+  promotions' names, and the deals' headings and layout. Random sales go through the command a visit
+  at a time, and each statement is read back and compared with the brute-force pricer.
