@@ -205,6 +205,22 @@ test "the printed entry reads back, whatever the sku" with scenarios {
   })
 }
 
+test "a sku that looks like SKU=QUANTITY isn't taken for another product" with scenarios {
+  sale = """
+    \{"order": [\{"sku": "size", "price": 5, "quantity": 9}, \{"sku": "size=9", "price": 100}],
+     "paid": 145}
+    """
+  with_sale(sale, () => {
+    expect run_command("sale.json size=9") == failure(
+      2,
+      `"size=9" is itself a sku in the order, so type "size=9=1" to return one. `
+        + "If you meant a quantity, put a 0 before it",
+    )
+    expect run_command("sale.json size=9=1").stdout.contains("REFUND NOW           100.00\n")
+    expect run_command("sale.json size=09").stdout.contains("REFUND NOW            45.00\n")
+  })
+}
+
 // Either of these, if it were read as no returns, would let the same items be refunded again.
 test "earlier returns can't be hidden by a null or by a second list" with scenarios {
   with_sale(plain_sale, () => {
