@@ -54,6 +54,13 @@ fn run(options: Options) {
     }
   }
 
+  // A clerk who types one of the order's skus never gets a statement for some other product.
+  claim before print_statement(settled, returning) {
+    returning.size == options.items.size and every at, text in options.items {
+      if settled.order.any(line => line.sku == text) { returning[at].sku == text }
+    }
+  }
+
   returning = options.items.map(text => read_item(text))
   print_statement(read_sale(options.sale), returning)
 }
