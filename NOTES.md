@@ -22,7 +22,8 @@
 
 ## Other rules
 - A sku is matched exactly, including its case, and has one line in the order. One that contains
-  `=` is typed with its quantity, as in `size=9=1`.
+  `=` is typed with its quantity, as in `size=9=1`. Typed alone it's refused, since it could mean
+  nine of `size`. In such an order, those are typed `size=09`.
 - A promotion may list skus that aren't in the order.
 - An unknown field in the sale file is an error.
 - Earlier refunds that add up to less than zero are rejected, as a likely wrong sign. Ones that add

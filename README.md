@@ -117,6 +117,7 @@ isn't proved.
 *The statement*
 - What's printed is one statement, for the sale that was read and the items that were typed. A
   refused return prints none.
+- An item that's typed as one of the order's skus is never taken for another product.
 - Its five totals are the settlement's. It says "CUSTOMER OWES BACK" exactly when the earlier refunds
   come to more than the total, and gives the difference.
 - Each promotion that applied at purchase or applies now has one row, with its times, its savings

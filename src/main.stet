@@ -5,7 +5,7 @@ import cli
 import io
 import json
 import system
-import ./order { Item, ReturnError, max_quantity, parse_item }
+import ./order { Item, Line, ReturnError, max_quantity, parse_item }
 import ./sale { Sale }
 import ./settlement { settle }
 import ./statement { statement }
@@ -28,7 +28,15 @@ fn read_sale(file: cli.FileOrDash) -> Sale {
   json.decode_strict<Sale>(contents) catch e { fail Failure.bad_input("in the sale file, {e}") }
 }
 
-fn read_item(text: Str) -> Item {
+fn read_item(text: Str, order: [Line]) -> Item {
+  // "size=9" could be that product or nine of "size", and only the clerk knows which.
+  if text.has('=') and order.any(line => line.sku == text) {
+    fail Failure.bad_input(
+      "\"{text}\" is itself a sku in the order, so type \"{text}=1\" to return one. "
+        + "If you meant a quantity, put a 0 before it"
+    )
+  }
+
   parse_item(text) else fail Failure.bad_input(
     "\"{text}\" isn't SKU or SKU=QUANTITY, with a quantity from 1 to {max_quantity}"
   )
@@ -61,8 +69,9 @@ fn run(options: Options) {
     }
   }
 
-  returning = options.items.map(text => read_item(text))
-  print_statement(read_sale(options.sale), returning)
+  sale = read_sale(options.sale)
+  returning = options.items.map(text => read_item(text, sale.order))
+  print_statement(sale, returning)
 }
 
 fn print_statement(sale: Sale, returning: [Item]) {
