@@ -1,7 +1,8 @@
 // Orders that a search could get lost in, though their cheapest price is easy to see.
+import random
 import tasks
 import ./money { Money }
-import ./order { Line, Sku }
+import ./order { Line, Quantity, Sku }
 import ./pricing { price }
 import ./promotions { Promotion }
 import ./samples { any_of, bundle, line }
@@ -25,4 +26,46 @@ test "a three-course meal deal for a banquet is priced promptly" {
   courses = ["starter", "main", "dessert"].map(course => products(course, 4, each_of: 200))
   meal = bundle(25, courses.map(course => any_of(skus_of(course))))
   expect price_promptly(courses.flat_map(course => course), [meal]) == 800 * 25
+}
+
+// Products that no other range shares, and how many of their units go in each set of a bundle.
+data Range { lines: List<Line>, per_set: Quantity }
+
+// Prices are often round, so that ties come up.
+fn random_ranges(edit rng: random.Rng, count: Int) -> List<Range> {
+  (most_products, most_each) = if rng.chance(0.5) { (20, 3) } else { (4, 200) }
+  List.filled_by(count, range => {
+    lines = List.filled_by(rng.between(1, most_products), at => {
+      cents = if rng.chance(0.5) { rng.between(0, 4) * 500 } else { rng.between(1, 2000) }
+      line("{range}-{at}", Money.units(cents), rng.between(1, most_each))
+    })
+
+    Range { lines, per_set: rng.between(1, 3) }
+  })
+}
+
+// With only one bundle, each set takes the dearest units that are left, for as long as that pays.
+fn cheapest_with_one_bundle(ranges: [Range], set_price: Money) -> Money {
+  var units =
+    ranges.map(range => range.lines.flat_map(each => List.filled(each.quantity, each.price.units)))
+  for edit prices in units { prices.sort() }
+  var total = units.sum(prices => prices.sum())
+  loop {
+    var shelf = 0
+    for at, range in ranges {
+      for _ in 0..range.per_set { shelf += units[at].pop() else return Money.units(total) }
+    }
+
+    total -= max(shelf - set_price.units, 0)
+  }
+}
+
+test "any one bundle whose parts share no product is priced promptly" (seed: u64) {
+  var rng = random.new(seed)
+  count = rng.between(2, 8)
+  ranges = random_ranges(edit rng, count)
+  set_price = Money.units(rng.between(0, 1500 * ranges.sum(range => range.per_set)))
+  deal = bundle(set_price, ranges.map(range => any_of(skus_of(range.lines), range.per_set)))
+  expect price_promptly(ranges.flat_map(range => range.lines), [deal])
+    == cheapest_with_one_bundle(ranges, set_price)
 }
