@@ -3,15 +3,26 @@
 // The deal goes down the basket from its dearest line, and decides how many units of each line to
 // put in each part. All that it has to remember is how full its unfinished sets are, so ways that
 // agree on that share a node. That's why 100 different shirts make 300 nodes, and not 2^100.
+//
+// A deal with one part has few nodes, so they're all laid out at the start. With several parts,
+// each can be ahead of the others by any amount, and the nodes multiply. So those are only laid out
+// as the search reaches them, and supply.stet says what lies ahead of one.
 import ./deals { Deal, free_units }
 import ./money { Amount }
 import ./order { Count, Line }
+import ./supply { Offer, Supply }
 
-// Each path from the first node to the last is one way to form whole sets. Choices only lead to
-// later nodes. The last node has none, and its line is the one after the basket's end.
-pub data ChoiceGraph { nodes: List<Node> }
+// Each path from the first node to the one with no slot left is one way to form whole sets.
+pub type ChoiceGraph {
+  deal: Deal,
+  line_count: Size,
+  pub readonly slots: List<Slot>,
+  pub readonly nodes: List<Node>,
+  places: Map<Place, Bool>,  // in the same order as the nodes
+}
 
-// A decision: how many units of this line go in this part.
+// A decision: how many units of this line go in this part. It has no choices until it's opened. The
+// node at the end never has any, and its line is the one after the basket's last.
 pub data Node { line: Size, part: Size, choices: List<Choice> }
 
 // Savings are in cents. One may be negative, as a bundle's price is charged when a set is finished.
@@ -20,62 +31,116 @@ pub data Choice { count: Count, saving: i128, next: Size }
 // A deal that the basket could earn.
 pub data Contender { deal: Size, graph: ChoiceGraph }
 
-// A line that a part can take units from.
-data Slot { line: Size, part: Size }
+// A line that a part can take units from, and the units that later slots offer each part.
+pub data Slot { line: Size, part: Size, price: Amount, units: Count, to_come: List<Int> }
+
+// What tells nodes apart: the slot, and the units that each part holds in unfinished sets.
+data Place { slot: Size, held: List<Int> }
 
 // The graph, or none if the basket is too small for even one set.
 pub fn choice_graph(deal: Deal, basket: [Line]) -> ChoiceGraph? {
   require is_dearest_first(basket)
 
   slots = slots_of(deal, basket)
-  var to_come = List.filled(deal.parts.size, 0)  // the units that later slots offer each part
-  for slot in slots { to_come[slot.part] += basket[slot.line].quantity }
   for at, part in deal.parts {
-    if to_come[at] < part.quantity { return none }
-  }
-
-  // A layer has a slot's nodes. Each is named by the units that each part holds in unfinished sets.
-  var nodes = List<Node>(), layer: List<List<Int>> = [List.filled(deal.parts.size, 0)]
-  for slot in slots {
-    line = basket[slot.line]
-    to_come[slot.part] -= line.quantity
-    next_start = nodes.size + layer.size
-    var next_layer = Map<List<Int>, Bool>()
-    for held in layer {
-      var choices = List<Choice>()
-      for count in possible_counts(deal, slot.part, line.quantity, held, to_come) {
-        var after = copy held
-        after[slot.part] += count
-        finished = remove_whole_sets(deal, edit after)
-        choices.push(Choice {
-          count,
-          saving: saving(deal, line.price, held[slot.part], count, finished),
-          next: next_start + next_layer.position_or_insert(after, true),
-        })
-      }
-
-      nodes.push(Node { line: slot.line, part: slot.part, choices })
+    if slots.sum(slot => if slot.part == at { slot.units } else { 0 }) < part.quantity {
+      return none
     }
-
-    layer = next_layer.keys()
   }
 
-  nodes.push(Node { line: basket.size, part: 0, choices: [] })
-  ChoiceGraph { nodes }
+  var graph = ChoiceGraph { deal, line_count: basket.size, slots, nodes: [], places: Map() }
+  var next = graph.node_at(Place { slot: 0, held: List.filled(deal.parts.size, 0) })
+  while graph.lazy_price() is none and next < graph.nodes.size {
+    graph.open(next)
+    next += 1
+  }
+
+  graph
 }
 
-// For each node, the most that can be saved on the way from it to the end, less a toll on each
-// unit that's taken. `tolls` has one for each line.
-pub fn ChoiceGraph.best_ahead(self, tolls: [Size]) -> List<i128> {
-  var best = List.filled(@nodes.size, i128(0))
+// The price of a set, if this is a bundle whose nodes are only laid out as they're reached.
+fn ChoiceGraph.lazy_price(self) -> Amount? {
+  if @deal.parts.size > 1 and @deal.charge is :fixed(price) { price } else { none }
+}
+
+// Adds the node if it's new.
+fn ChoiceGraph.node_at(edit self, place: Place) -> Size {
+  at = @places.position_or_insert(place, true)
+  if at == @nodes.size {
+    slot = @slots.get(place.slot)
+    @nodes.push(Node { line: slot?.line else @line_count, part: slot?.part else 0, choices: [] })
+  }
+
+  at
+}
+
+// Lays out a node's choices, and the nodes that they lead to, unless that's been done.
+pub fn ChoiceGraph.open(edit self, at: Size) {
+  if not @nodes[at].choices.is_empty() { return }
+  place = copy @places.key_at(at)
+  slot = @slots.get(place.slot) else return
+  for count in possible_counts(@deal, slot.part, slot.units, place.held, slot.to_come) {
+    var held = copy place.held
+    held[slot.part] += count
+    finished = remove_whole_sets(@deal, edit held)
+    saved = saving(@deal, slot.price, place.held[slot.part], count, finished)
+    next = @node_at(Place { slot: place.slot + 1, held })
+    @nodes[at].choices.push(Choice { count, saving: saved, next })
+  }
+}
+
+// Extends `best` to cover every node so far. It holds the most that can be saved on the way from
+// each node to the end, less a toll on each unit that's taken. `tolls` has one for each line.
+pub fn ChoiceGraph.look_ahead(self, tolls: [Size], edit best: List<i128>) {
+  if best.size == @nodes.size { return }
+  if @lazy_price() is some(price) {
+    while best.size < @nodes.size {
+      slot = @places.key_at(best.size).slot
+      supply = @supply_from(slot, price, tolls)
+      while best.size < @nodes.size and @places.key_at(best.size).slot == slot {
+        best.push(supply.best_saving(@places.key_at(best.size).held))
+      }
+    }
+
+    return
+  }
+
+  // These nodes were opened in order, so each choice leads to a later one.
+  best.grow_to(@nodes.size, 0)
   for at, node in reverse @nodes {
     for position, choice in node.choices {
       saved = choice.worth(tolls[node.line], best)
       if position == 0 or saved > best[at] { best[at] = saved }
     }
   }
+}
 
-  best
+// Follows the path that saves most after tolls, adds the units that it takes of each line to
+// `demand`, and returns that saving.
+pub fn ChoiceGraph.follow_best_path(self, tolls: [Size], edit demand: [Int]) -> i128 {
+  if @lazy_price() is some(price) { return @supply_from(0, price, tolls).take_best(edit demand) }
+
+  var best_ahead = List<i128>(), at = 0
+  @look_ahead(tolls, edit best_ahead)
+  loop {
+    node = @nodes[at]
+    best = node.choices.max_by(choice => choice.worth(tolls[node.line], best_ahead)) else break
+    demand[node.line] += best.count
+    at = best.next
+  }
+
+  best_ahead[0]
+}
+
+fn ChoiceGraph.supply_from(self, first_slot: Size, price: Amount, tolls: [Size]) -> Supply {
+  offers = @slots[first_slot..].map(slot => Offer {
+    line: slot.line,
+    part: slot.part,
+    units: slot.units,
+    worth: slot.price.units - tolls[slot.line],
+  })
+
+  Supply(@deal.parts.map(part => part.quantity), price, offers)
 }
 
 // The most that can be saved by making this choice and the best ones after it, less tolls.
@@ -86,16 +151,24 @@ pub fn Choice.worth(self, toll: Size, best_ahead: [i128]) -> i128 {
 pub fn is_dearest_first(basket: [Line]) -> Bool { basket.map(line => -line.price).is_sorted() }
 
 fn slots_of(deal: Deal, basket: [Line]) -> List<Slot> {
-  var slots = List<Slot>()
-  for at, line in basket {
-    for position, part in deal.parts {
+  var slots = List<Slot>(), to_come = List.filled(deal.parts.size, 0)
+  for at, line in reverse basket {
+    for position, part in reverse deal.parts {
       if line.quantity > 0 and part.skus.has(line.sku) {
-        slots.push(Slot { line: at, part: position })
+        slots.push(Slot {
+          line: at,
+          part: position,
+          price: line.price,
+          units: line.quantity,
+          to_come,
+        })
+
+        to_come[position] += line.quantity
       }
     }
   }
 
-  slots
+  slots.reversed()
 }
 
 // The numbers of units, up to `offered`, that a part can take so that every set that's begun can

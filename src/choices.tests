@@ -1,4 +1,6 @@
+import random
 import ./deals { deals_among }
+import ./model
 import ./promotions { Promotion }
 import ./samples { any_of, bundle, line, multi_buy }
 
@@ -7,12 +9,13 @@ fn graph_of(take promotion: Promotion, basket: [Line]) -> ChoiceGraph? {
 }
 
 // Each path from a node to the end, as its counts and its saving.
-fn paths_from(graph: ChoiceGraph, node: Size) -> List<(List<Int>, i128)> {
-  if node == graph.nodes.size - 1 { return [([], 0)] }
+fn paths_from(edit graph: ChoiceGraph, node: Size) -> List<(List<Int>, i128)> {
+  if graph.nodes[node].line == graph.line_count { return [([], 0)] }
+  graph.open(node)
   expect not graph.nodes[node].choices.is_empty()
   var paths = List<(List<Int>, i128)>()
-  for choice in graph.nodes[node].choices {
-    for (counts, saved) in paths_from(graph, choice.next) {
+  for choice in copy graph.nodes[node].choices {
+    for (counts, saved) in paths_from(edit graph, choice.next) {
       first: List<Int> = [choice.count]
       paths.push((first + counts, choice.saving + saved))
     }
@@ -22,7 +25,8 @@ fn paths_from(graph: ChoiceGraph, node: Size) -> List<(List<Int>, i128)> {
 }
 
 fn paths(take promotion: Promotion, basket: [Line]) -> List<(List<Int>, i128)> {
-  paths_from(graph_of(promotion, basket) else panic("the deal should fit"), 0)
+  var graph = graph_of(promotion, basket) else panic("the deal should fit")
+  paths_from(edit graph, 0)
 }
 
 test "a multi-buy's paths are its ways to form whole sets" {
@@ -46,4 +50,25 @@ test "the graph grows in step with the number of products" {
   basket = List.filled_by(100, at => line("shirt {at}", 200 - Amount(at)))
   graph = graph_of(multi_buy(basket.map(shirt => shirt.sku), 3, pay_for: 2), basket)
   expect graph is some(found) and found.nodes.size <= 300
+}
+
+// The search relies on this: a figure that's too low could make it pass over the cheapest plan.
+test "what lies ahead of each node is the worth of its best choice" (seed: u64) {
+  var rng = random.new(seed)
+  basket = model.random_order(edit rng).sorted_by(each => -each.price)
+  tolls = basket.map(_ => Size(rng.between(0, 500)))
+  for deal in deals_among(model.random_promotions(edit rng)) {
+    var graph = choice_graph(deal, basket) else continue
+    var best = List<i128>(), at = 0
+    while at < graph.nodes.size {
+      graph.open(at)
+      graph.look_ahead(tolls, edit best)
+      node = graph.nodes[at]
+      expect best[at] == (node.choices.map(each => each.worth(tolls[node.line], best)).max() else 0)
+      at += 1
+    }
+
+    var demand = List.filled(basket.size, 0)
+    expect graph.follow_best_path(tolls, edit demand) == best[0]
+  }
 }

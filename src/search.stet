@@ -23,8 +23,14 @@ data Candidate { state: State, regret: i128, depth: Int, step: Step? }
 pub fn best_plan(basket: [Line], deals: [Deal]) -> List<Pick> {
   require is_dearest_first(basket)
 
-  groups = rival_groups(contenders_among(deals, basket), basket.size)
-  groups.flat_map(rivals => search(rivals, basket, choose_tolls(rivals, basket)))
+  groups = rival_groups(contenders_among(deals, basket))
+  var plan = List<Pick>()
+  for rivals in take groups {
+    tolls = choose_tolls(rivals, basket)
+    plan.append(search(rivals, basket, tolls))
+  }
+
+  plan
 }
 
 fn contenders_among(deals: [Deal], basket: [Line]) -> List<Contender> {
@@ -37,27 +43,25 @@ fn contenders_among(deals: [Deal], basket: [Line]) -> List<Contender> {
 }
 
 // Splits the deals into groups that have no line in common, as each can then be searched alone.
-fn rival_groups(take contenders: List<Contender>, line_count: Size) -> List<List<Contender>> {
+fn rival_groups(take contenders: List<Contender>) -> List<List<Contender>> {
   var linked_lines = UnionFind.new()
   for contender in contenders {
-    for node in contender.graph.nodes {
-      if node.line < line_count {
-        _ = linked_lines.union(contender.graph.nodes[0].line, node.line)
-      }
+    for slot in contender.graph.slots {
+      _ = linked_lines.union(contender.graph.slots[0].line, slot.line)
     }
   }
 
   var groups = Map<Size, List<Contender>>()
   for contender in take contenders {
-    group = linked_lines.find(contender.graph.nodes[0].line)
+    group = linked_lines.find(contender.graph.slots[0].line)
     groups.get_or_insert(group, []).push(contender)
   }
 
   groups.into_list().map(((_, rivals)) => rivals)
 }
 
-fn search(rivals: [Contender], basket: [Line], tolls: [Size]) -> List<Pick> {
-  best_ahead = rivals.map(rival => rival.graph.best_ahead(tolls))
+fn search(take rivals: List<Contender>, basket: [Line], tolls: [Size]) -> List<Pick> {
+  var best_ahead = List.filled(rivals.size, List<i128>())
   start = List.filled(rivals.size, Size(0))
   var settled = Map<State, Step?>(), queue = Heap<Candidate>()
   state = State { nodes: start, left: basket[next_turn(rivals, start).line].quantity }
@@ -70,6 +74,8 @@ fn search(rivals: [Contender], basket: [Line], tolls: [Size]) -> List<Pick> {
     if line == basket.size { return picks_on_the_way(settled, here.step) }
 
     at = here.state.nodes[rival]
+    rivals[rival].graph.open(at)
+    rivals[rival].graph.look_ahead(tolls, edit best_ahead[rival])
     node = rivals[rival].graph.nodes[at]
     for choice in node.choices {
       if choice.count > here.state.left { continue }

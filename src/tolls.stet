@@ -39,18 +39,7 @@ pub fn choose_tolls(rivals: [Contender], basket: [Line]) -> List<Size> {
 fn survey(rivals: [Contender], basket: [Line], tolls: [Size]) -> (i128, List<Int>) {
   var ceiling = i128(0), demand = List.filled(basket.size, 0)
   for at, line in basket { ceiling += i128(tolls[at]) * line.quantity }
-  for rival in rivals {
-    best_ahead = rival.graph.best_ahead(tolls)
-    ceiling += best_ahead[0]
-    var at = 0
-    loop {
-      node = rival.graph.nodes[at]
-      best = node.choices.max_by(choice => choice.worth(tolls[node.line], best_ahead)) else break
-      demand[node.line] += best.count
-      at = best.next
-    }
-  }
-
+  for rival in rivals { ceiling += rival.graph.follow_best_path(tolls, edit demand) }
   (ceiling, demand)
 }
 
