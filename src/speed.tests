@@ -69,3 +69,9 @@ test "any one bundle whose parts share no product is priced promptly" (seed: u64
   expect price_promptly(ranges.flat_map(range => range.lines), [deal])
     == cheapest_with_one_bundle(ranges, set_price)
 }
+
+test "a pick-any-six box that's written as six parts is priced promptly" {
+  wines = products("wine", 30, each_of: 2)
+  box = bundle(50, List.filled(6, any_of(skus_of(wines))))
+  expect price_promptly(wines, [box]) == 10 * 50
+}
