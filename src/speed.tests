@@ -4,7 +4,7 @@ import tasks
 import ./money { Money }
 import ./order { Line, Quantity, Sku }
 import ./pricing { price }
-import ./promotions { Promotion }
+import ./promotions { Part, Promotion }
 import ./samples { any_of, bundle, line }
 
 // The test fails if pricing goes over these limits, which are far above what it should need.
@@ -74,4 +74,34 @@ test "a pick-any-six box that's written as six parts is priced promptly" {
   wines = products("wine", 30, each_of: 2)
   box = bundle(50, List.filled(6, any_of(skus_of(wines))))
   expect price_promptly(wines, [box]) == 10 * 50
+}
+
+// Each part lists its products in its own order, and perhaps one that wasn't bought.
+fn spelled_out(range: Range, edit rng: random.Rng) -> List<Part> {
+  var parts = List<Part>(), left = Int(range.per_set)
+  while left > 0 {
+    var skus = skus_of(range.lines)
+    if rng.chance(0.3) { skus.push("unsold {left}") }
+    rng.shuffle(edit skus)
+    quantity = rng.between(1, min(left, 2))
+    parts.push(any_of(skus, quantity))
+    left -= quantity
+  }
+
+  parts
+}
+
+test "a bundle is priced as promptly when its parts are split into smaller ones" (seed: u64) {
+  var rng = random.new(seed)
+  count = rng.between(1, 3)
+  var ranges = random_ranges(edit rng, count), parts = List<Part>()
+  for edit range in ranges {
+    range.per_set = rng.between(1, 8)
+    parts.append(spelled_out(range, edit rng))
+  }
+
+  rng.shuffle(edit parts)
+  set_price = Money.units(rng.between(0, 1500 * ranges.sum(range => range.per_set)))
+  expect price_promptly(ranges.flat_map(range => range.lines), [bundle(set_price, parts)])
+    == cheapest_with_one_bundle(ranges, set_price)
 }
