@@ -9,6 +9,7 @@
 import graph { UnionFind }
 import ./choices { Contender, choice_graph, is_dearest_first }
 import ./deals { Deal, Pick }
+import ./merging { Merged }
 import ./order { Count, Line }
 import ./tolls { choose_tolls }
 
@@ -23,11 +24,16 @@ data Candidate { state: State, regret: i128, depth: Int, step: Step? }
 pub fn best_plan(basket: [Line], deals: [Deal]) -> List<Pick> {
   require is_dearest_first(basket)
 
-  groups = rival_groups(contenders_among(deals, basket))
-  var plan = List<Pick>()
+  merged = deals.map(deal => Merged(deal, basket))
+  groups = rival_groups(contenders_among(merged.map(each => each.deal), basket))
+  var found = List<Pick>(), plan = List<Pick>()
   for rivals in take groups {
     tolls = choose_tolls(rivals, basket)
-    plan.append(search(rivals, basket, tolls))
+    found.append(search(rivals, basket, tolls))
+  }
+
+  for at, each in merged {
+    plan.append(each.split(found.filter(pick => pick.deal == at)))
   }
 
   plan
