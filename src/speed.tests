@@ -5,7 +5,7 @@ import ./money { Money }
 import ./order { Line, Quantity, Sku }
 import ./pricing { price }
 import ./promotions { Part, Promotion }
-import ./samples { any_of, bundle, line }
+import ./samples { any_of, bundle, line, multi_buy }
 
 // The test fails if pricing goes over these limits, which are far above what it should need.
 fn price_promptly(basket: [Line], promotions: [Promotion]) -> Money {
@@ -104,4 +104,9 @@ test "a bundle is priced as promptly when its parts are split into smaller ones"
   set_price = Money.units(rng.between(0, 1500 * ranges.sum(range => range.per_set)))
   expect price_promptly(ranges.flat_map(range => range.lines), [bundle(set_price, parts)])
     == cheapest_with_one_bundle(ranges, set_price)
+}
+
+test "two multi-buys that tie are priced promptly on many units" {
+  promotions = [multi_buy(["screw"], 3, pay_for: 2), multi_buy(["screw"], 6, pay_for: 4)]
+  expect price_promptly([line("screw", 1, 100_001)], promotions) == 66_668
 }
