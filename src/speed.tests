@@ -1,6 +1,7 @@
 // Orders that a search could get lost in, though their cheapest price is easy to see.
 import random
 import tasks
+import ./bulk_model { PriceList }
 import ./money { Money }
 import ./order { Line, Quantity, Sku }
 import ./pricing { price }
@@ -109,4 +110,23 @@ test "a bundle is priced as promptly when its parts are split into smaller ones"
 test "two multi-buys that tie are priced promptly on many units" {
   promotions = [multi_buy(["screw"], 3, pay_for: 2), multi_buy(["screw"], 6, pay_for: 4)]
   expect price_promptly([line("screw", 1, 100_001)], promotions) == 66_668
+}
+
+// The tiers often save the same share of the price, which leaves the search most to choose from.
+fn random_tier(edit rng: random.Rng, screws: Line) -> Promotion {
+  scale = rng.between(1, 4)
+  buy = rng.between(3, 5) * scale
+  pay_for = buy - scale
+  if rng.chance(0.5) {
+    multi_buy([screws.sku], buy, pay_for)
+  } else {
+    bundle(screws.price * pay_for, [any_of([screws.sku], buy)])
+  }
+}
+
+test "any quantity tiers on one product are priced promptly" (seed: u64) {
+  var rng = random.new(seed)
+  basket = [line("screw", Money.units(rng.between(1, 500)), rng.between(20_000, 50_000))]
+  tiers = List.filled_by(rng.between(2, 4), _ => random_tier(edit rng, basket[0]))
+  expect price_promptly(basket, tiers) == PriceList(basket, tiers).cheapest_price(basket)
 }
