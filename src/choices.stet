@@ -21,15 +21,16 @@ pub type ChoiceGraph {
   places: Map<Place, Bool>,  // in the same order as the nodes
 }
 
-// A decision: how many units of this line go in this part. It has no choices until it's opened. The
-// node at the end never has any, and its line is the one after the basket's last.
+// A decision: how many units of this line go in this part. Its choices run from the fewest units to
+// the most, and it has none until it's opened. The node at the end never has any, and its line is
+// the one after the basket's last.
 pub data Node { line: Size, part: Size, choices: List<Choice> }
 
 // Savings are in cents. One may be negative, as a bundle's price is charged when a set is finished.
 pub data Choice { count: Count, saving: i128, next: Size }
 
-// A deal that the basket could earn.
-pub data Contender { deal: Size, graph: ChoiceGraph }
+// A deal that the basket could earn, and the most units that it could need of each line.
+pub data Contender { deal: Size, graph: ChoiceGraph, limits: List<Int> }
 
 // A line that a part can take units from, and the units that later slots offer each part.
 pub data Slot { line: Size, part: Size, price: Amount, units: Count, to_come: List<Int> }

@@ -106,6 +106,12 @@ test "the better deal gives up a set if that lets its rival save more" {
   ]
 }
 
+// The 3 for 2 saves more on each "a", but the "b" is only in a set if the bundle takes two of them.
+test "a weaker deal can need all but one unit of a batch that suits both" {
+  promotions = [multi_buy(["a"], 3, pay_for: 2), bundle(22, [any_of(["a", "b"], 3)])]
+  expect price([line("a", 10, 5), line("b", 9)], promotions).total == 20 + 22
+}
+
 fn prefixed(prefix: Str, skus: [Sku]) -> List<Sku> { skus.map(sku => "{prefix}{sku}") }
 
 // The same deal for the products whose skus have this prefix, or none for a threshold discount.

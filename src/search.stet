@@ -11,6 +11,7 @@ import ./choices { Contender, choice_graph, is_dearest_first }
 import ./deals { Deal, Pick }
 import ./merging { Merged }
 import ./order { Count, Line }
+import ./tiers { Leaders }
 import ./tolls { choose_tolls }
 
 // Each contender's node, and the units that are left of the line that they've come to.
@@ -40,9 +41,11 @@ pub fn best_plan(basket: [Line], deals: [Deal]) -> List<Pick> {
 }
 
 fn contenders_among(deals: [Deal], basket: [Line]) -> List<Contender> {
+  leaders = Leaders(deals, basket)
   var contenders = List<Contender>()
   for at, deal in deals {
-    if choice_graph(deal, basket) is some(graph) { contenders.push(Contender { deal: at, graph }) }
+    graph = choice_graph(deal, basket) else continue
+    contenders.push(Contender { deal: at, graph, limits: leaders.limits_for(at, deal) })
   }
 
   contenders
@@ -83,8 +86,9 @@ fn search(take rivals: List<Contender>, basket: [Line], tolls: [Size]) -> List<P
     rivals[rival].graph.open(at)
     rivals[rival].graph.look_ahead(tolls, edit best_ahead[rival])
     node = rivals[rival].graph.nodes[at]
+    most = min(here.state.left, rivals[rival].limits[line])
     for choice in node.choices {
-      if choice.count > here.state.left { continue }
+      if choice.count > most { break }
       var next = State { nodes: here.state.nodes, left: here.state.left - choice.count }
       next.nodes[rival] = choice.next
       next_line = next_turn(rivals, next.nodes).line
