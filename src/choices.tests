@@ -72,3 +72,13 @@ test "what lies ahead of each node is the worth of its best choice" (seed: u64) 
     expect graph.follow_best_path(tolls, edit demand) == best[0]
   }
 }
+
+// The tolls are tuned by this, so a wrong count would slow the search and leave the prices right.
+test "a bundle's best path asks for the units that are worth most after tolls" {
+  basket = [line("a", 9, 2), line("b", 8, 5), line("c", 4, 3), line("d", 1, 9)]
+  outfit = bundle(10, [any_of(["a", "b"]), any_of(["c", "d"])])
+  graph = graph_of(outfit, basket) else panic("the deal should fit")
+  var demand = List.filled(basket.size, 0)
+  expect graph.follow_best_path([200, 0, 0, 0], edit demand) == 3 * 200
+  expect demand == [0, 3, 3, 0]
+}
