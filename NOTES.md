@@ -8,7 +8,13 @@
   stands. An overcharge comes back with the first refund, and an underpayment (a coupon that isn't
   among the promotions, say) is taken out of it.
 - **Should an order that's too slow to price be refused?** The spec gives no limit, so the search
-  runs until it ends or memory runs out. README.md shows that small orders can get there.
+  runs until it ends or memory runs out. README.md shows that small orders can get there, and that
+  even a full return has to wait. With a limit, the clerk would get an error in place of a hang, but
+  some orders that finish today would be refused.
+- **In a tie, should the deals from the purchase be the ones shown?** Today they needn't be. Buy
+  three shirts and a polo at 10.00 each, under "any 3 for 2" and "2 shirts for 10.00", and return the
+  polo. The second deal shows as "lost" and the first as "new", though every shirt is kept. The money
+  is right. The alternative is a search that breaks ties toward the purchase's deals.
 
 ## Rules that must always hold
 1. I get back, in total, what I paid minus the price of what I keep: never less than nothing, and
@@ -26,6 +32,8 @@
   nine of `size`. In such an order, those are typed `size=09`.
 - A promotion may list skus that aren't in the order.
 - An unknown field in the sale file is an error.
+- An earlier return of something that wasn't bought blocks every visit until the file is corrected.
+  It exits with 1, as if the item were coming back now.
 - Earlier refunds that add up to less than zero are rejected, as a likely wrong sign. Ones that add
   up to more than the payment are accepted, and the excess is owed back.
 - If the kept items cost more than was paid, the customer owes back the earlier refunds and no more.

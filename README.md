@@ -67,27 +67,25 @@ decimal places, and amounts and the order's total go up to a trillion.
 
 ## Orders that are too slow
 
-The search is exact, and has no limit on time or memory. The problem is NP-hard, and **one deal on a
-few products can be enough** for it to take minutes and gigabytes, or never finish. What costs most
-is a bundle with several parts over large quantities, above all if its parts list the same products.
-Every visit prices the whole order too, so a slow order stays slow however much of it comes back.
+The search is exact, and has no limit on time or memory. The problem is NP-hard, and **a small order
+can be enough** for it to take minutes, or to use all of the machine's memory. What costs most is a
+bundle whose parts share most of their products but not all, or many deals that save the same on the
+same products. Every visit prices the whole order too, so a slow order stays slow however much of it
+comes back.
 
-These were measured by hand. A run was stopped at 10 seconds or 4 GB.
+These were measured by hand. A run was stopped at 10 seconds.
 
 | Order | Deals | Result |
 |-|-|-|
 | 4 products, a million of each | One multi-buy | 2 s and 0.7 GB |
-| 4 products, 20 of each | One bundle of three parts, which each list all four | 1 s, but stopped at 50 of each |
-| 4 products, 2,000 of each | One bundle of two parts, with two products each | 1 s, but stopped at 5,000 of each |
-| 1 product, 100,001 units | 3 for 2, and 6 for 4 | Stopped |
-| 4 products, up to 20 of each | 3 random overlapping deals | All of 20 orders under 1 s |
-| The same, up to 100 of each | The same | 1 of 20 stopped |
-| The same, up to 500 of each | The same | 8 to 10 of 20 stopped |
-| 50 products, up to 3 of each | 20 random deals, with up to 4 products in a part | All of 20 orders under 1 s |
-| The same | The same, with up to 50 products in a part | 6 of 20 stopped |
-
-If a bundle's parts all list the same products, write them as one part with a `quantity`. That's the
-same deal, and the second row then takes 0.01 s, even with 500 of each.
+| The same | One bundle of two parts, with two products each | 4 s and 0.9 GB |
+| 100 products, 3 of each | One bundle of six parts that share no product | Under 0.1 s |
+| 12 products, 2 of each | One bundle of four parts, which each leave out a different product | Under 0.1 s, but stopped at 10 of each |
+| 25 units of 13 products at one price | Any 2, any 4 and so on up to 20, all at 20% off | 8 s and 0.8 GB |
+| 1 product, 100,001 units | 3 for 2, and 6 for 4 | 0.3 s |
+| 4 products, 2,001 of each | 10 for 9, 100 for 80, and 1,000 for 700 | Stopped |
+| 4 products, up to 500 of each | 3 random overlapping deals | 18 of 20 orders under 1 s, and the slowest 2 s |
+| 50 products, up to 3 of each | 20 random deals, with up to 50 products in a part | 18 of 20 orders under 1 s, and the slowest 5 s |
 
 ## What's proved, and what's only tested
 
@@ -101,8 +99,8 @@ isn't proved.
   Once the visit is recorded, nothing more is due.
 - Returning everything gives back every cent.
 - The same returns end at the same total, in any order and over any number of visits.
-- A return is refused exactly when, counting earlier visits, it has an item that wasn't bought or
-  more of one than was bought.
+- Once the file and the items have been read, a return is refused exactly when, counting earlier
+  visits, it has an item that wasn't bought or more of one than was bought.
 
 *The price*
 - It's the shelf price, less just what the units that the search gave to each deal earn under that
@@ -131,8 +129,9 @@ twice. The check is proved to test exactly that, and the program panics if the s
 - **That the price is the cheapest.** The proofs stop at the search, so one that missed a deal would
   pass them. It's compared with two slow pricers that share no code with it, on random orders: up to
   nine units by brute force, 500 units of one product, 40 each of two, 8 each of four, 2 each of
-  eight, and 50 products in ten groups that share no deal. Beyond those sizes there are just the
-  fixed cases in test/large.sh, and one of 703 units.
+  eight, and 50 products in ten groups that share no deal. Larger random orders are tested, for speed
+  too, only under a single bundle, or as one product under several deals. Beyond that there are just
+  the fixed cases in test/large.sh and src/speed.tests.
 - Reading the file and the command line, the exit codes, the list of kept items, the notes, the
   promotions' names, and the deals' headings and layout. Random sales go through the command a visit
   at a time, and each statement is read back and compared with the brute-force pricer.
