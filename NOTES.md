@@ -1,12 +1,6 @@
 # Notes
 
 ## Open questions
-- **What counts as spending toward a threshold?** The spec doesn't say. Here it's the shelf price of
-  the kept items, before deals, so using a deal never costs a customer a threshold discount.
-- **Does spending exactly the threshold count?** The spec says "above", so it doesn't.
-- **What if the payment isn't the order's cheapest price?** The spec's formula is followed as it
-  stands. An overcharge comes back with the first refund, and an underpayment (a coupon that isn't
-  among the promotions, say) is taken out of it.
 - **Should an order that's too slow to price be refused?** The spec gives no limit, so the search
   runs until it ends or memory runs out. README.md shows that small orders can get there, and that
   even a full return has to wait. With a limit, the clerk would get an error in place of a hang, but
@@ -27,6 +21,10 @@
 7. Nobody can return an item that they didn't buy, or return it twice.
 
 ## Other rules
+- Spending toward a threshold is the shelf price of the kept items, before deals, and has to be
+  strictly above it.
+- A payment that isn't the order's cheapest price goes through the same formula. An overcharge comes
+  back with the first refund, and an underpayment is taken out of it.
 - A sku is matched exactly, including its case, and has one line in the order. One that contains
   `=` is typed with its quantity, as in `size=9=1`. Typed alone it's refused, since it could mean
   nine of `size`. In such an order, those are typed `size=09`.
