@@ -143,6 +143,30 @@ test "a return of what the customer doesn't hold exits with 1" with scenarios {
   })
 }
 
+const hat_back = `{"items": [{"sku": "hat", "quantity": 1}], "refunded": 10.00}`
+
+fn shirts_and_hat(returns: [Str]) -> Text {
+  """
+    \{"order": [\{"sku": "shirt", "price": 20, "quantity": 2}, \{"sku": "hat", "price": 10}],
+     "paid": 50, "returns": [{returns.join(",")}]}
+    """
+}
+
+test "a visit that was pasted in twice is the file's mistake, and not the customer's"
+    with scenarios {
+  with_sale(shirts_and_hat([hat_back, hat_back]), () => {
+    expect run_command(each("sale.json shirt", "sale.json", "sale.json hat=0"))
+      == failure(2, `in the sale file, "returns": too many of "hat": 1 bought, but 2 returned`)
+  })
+}
+
+test "an item that came back on an earlier visit is this visit's mistake" with scenarios {
+  with_sale(shirts_and_hat([hat_back]), () => {
+    expect run_command("sale.json hat")
+      == failure(1, `too many of "hat": 1 bought, but 2 returned, counting earlier visits`)
+  })
+}
+
 test "a wrong command line exits with 2" with scenarios {
   with_sale(plain_sale, () => {
     expect run_command("x.json") == failure(2, `"x.json": no such file or folder`)
