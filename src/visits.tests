@@ -1,12 +1,14 @@
 // Random sales, taken through the real command a visit at a time, as a clerk would. Each statement
 // is read back from its text, and compared with the brute-force model.
+import json
 import random
 import server/scenarios { run_command }
 import ./main
 import ./model
 import ./money { Money }
-import ./order { Line }
+import ./order { Item, Line }
 import ./promotions { Promotion }
+import ./sale { Visit }
 
 // The file is spelled out here as README.md gives it, so that a change to the format is noticed.
 data SaleFile { order: List<Line>, paid: Money, promotions: List<Promotion>, entries: List<Text> }
@@ -161,5 +163,45 @@ test "every statement on the way to a full return agrees with the model" (seed: 
     var sale = SaleFile { order, paid, promotions, entries: [] }, kept = copy order, held: Money = 0
     while kept.any(line => line.quantity > 0) { visit(edit sale, edit kept, edit held, edit rng) }
     visit(edit sale, edit kept, edit held, edit rng)
+  })
+}
+
+// Now and then, one of these wasn't bought, or is more than was bought.
+fn random_items(edit rng: random.Rng, order: [Line]) -> List<Item> {
+  List.filled_by(rng.between(0, 2), _ => {
+    line = order[rng.below(order.size)]
+    if rng.chance(0.1) { return Item { sku: "unsold" } }
+    Item { sku: line.sku, quantity: rng.between(1, line.quantity / 2 + 1) }
+  })
+}
+
+// The skus of which more came back than was bought.
+fn overdrawn(order: [Line], items: [Item]) -> List<Text> {
+  var held = Map<Text, Int>()
+  for line in order { held[line.sku] = line.quantity }
+  for item in items { held.get_or_insert(item.sku, 0) -= item.quantity }
+  held.keys().filter(sku => held[sku] < 0)
+}
+
+test "the customer is only blamed when the file's own returns are possible" (seed: u64)
+    with scenarios {
+  var rng = random.new(seed)
+  order = model.random_order(edit rng).map(line => Line { ..line, quantity: line.quantity + 1 })
+  visits = List.filled_by(rng.between(0, 3), _ => random_items(edit rng, order))
+  earlier = visits.flat_map(items => items)
+  now = random_items(edit rng, order)
+  entries = visits.map(items => json.encode(Visit { items, refunded: 0 }))
+  sale = SaleFile { order, paid: 0, promotions: [], entries }
+  arguments = now.map(item => " {item.sku}={item.quantity}").join("")
+  scenarios.run(main.main, autostart: false, () => {
+    run = run_command("-{arguments}", input: sale.text())
+    is_file_wrong = not overdrawn(order, earlier).is_empty()
+    at_fault = overdrawn(order, if is_file_wrong { earlier } else { earlier + now })
+    exit_code = if is_file_wrong { 2 } else if at_fault.is_empty() { 0 } else { 1 }
+    expect run.exit_code == exit_code
+    expect run.stderr.contains(`in the sale file, "returns"`) == (exit_code == 2)
+    if exit_code != 0 {
+      expect run.stdout == "" and at_fault.any(sku => run.stderr.contains("\"{sku}\""))
+    }
   })
 }
