@@ -30,8 +30,8 @@
   nine of `size`. In such an order, those are typed `size=09`.
 - A promotion may list skus that aren't in the order.
 - An unknown field in the sale file is an error.
-- An earlier return of something that wasn't bought blocks every visit until the file is corrected.
-  It exits with 1, as if the item were coming back now.
+- Earlier returns that are impossible by themselves block every visit until the file is corrected.
+  That exits with 2, whatever is coming back now, and names "returns" and the sku.
 - Earlier refunds that add up to less than zero are rejected, as a likely wrong sign. Ones that add
   up to more than the payment are accepted, and the excess is owed back.
 - If the kept items cost more than was paid, the customer owes back the earlier refunds and no more.

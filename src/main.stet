@@ -5,7 +5,7 @@ import cli
 import io
 import json
 import system
-import ./order { Item, Line, ReturnError, max_quantity, parse_item }
+import ./order { Item, Line, ReturnError, can_return, kept_lines, max_quantity, parse_item }
 import ./sale { Sale }
 import ./settlement { settle }
 import ./statement { statement }
@@ -22,10 +22,21 @@ Options is cli.Cli { sale as "SALE", items as "ITEM" }
 type Failure = refused(Text) | bad_input(Text) | write_failed(Text)
 
 fn read_sale(file: cli.FileOrDash) -> Sale {
+  // The earlier returns are possible by themselves, so only this visit's items can be refused.
+  claim if succeeds { can_return(result.order, result.returned_earlier()) }
+
   contents = io.reader_or_stdin(file.path()).read_all() catch e { fail Failure.bad_input("{e}") }
 
   // Strict, since a misspelled "returns" would otherwise refund the same items again.
-  json.decode_strict<Sale>(contents) catch e { fail Failure.bad_input("in the sale file, {e}") }
+  sale = json.decode_strict<Sale>(contents) catch e {
+    fail Failure.bad_input("in the sale file, {e}")
+  }
+
+  _ = kept_lines(sale.order, sale.returned_earlier()) catch e {
+    fail Failure.bad_input("in the sale file, \"returns\": {describe(e)}")
+  }
+
+  sale
 }
 
 fn read_item(text: Str, order: [Line]) -> Item {
@@ -46,7 +57,7 @@ fn describe(problem: ReturnError) -> Text {
   match problem {
     :not_in_order(sku) => "\"{sku}\" isn't in the order"
     :too_many(sku, bought, returned) =>
-      "too many of \"{sku}\": {bought} bought, but {returned} returned, counting earlier visits"
+      "too many of \"{sku}\": {bought} bought, but {returned} returned"
   }
 }
 
@@ -84,7 +95,12 @@ fn print_statement(sale: Sale, returning: [Item]) {
   claim if settle failed _ { fails Failure.refused(_) and io.printed() == "" }
   claim if fails Failure.refused(_) { settle failed _ }
 
-  settlement = settle(sale, returning) catch e { fail Failure.refused(describe(e)) }
+  settlement = settle(sale, returning) catch e {
+    fail Failure.refused(
+      describe(e) + if e is :too_many(..) { ", counting earlier visits" } else { "" }
+    )
+  }
+
   io.with_stdout(print => print(statement(sale, returning, settlement))) catch e {
     fail Failure.write_failed("the statement is incomplete: {e}")
   }

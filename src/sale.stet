@@ -11,6 +11,9 @@ pub data Sale is Json {
   returns: Visits = [],
 }
 
+// All that came back on earlier visits.
+pub fn Sale.returned_earlier(self) -> List<Item> { @returns.flat_map(visit => visit.items) }
+
 pub type Order = List<Line>
   where has_distinct_skus(it), "lists a sku twice: give it one line, with a quantity",
     shelf_total(it) is not none, "adds up to more than a trillion"

@@ -23,7 +23,7 @@ fn all_returned(sale: Sale, returning: [Item]) -> List<Item> {
       == sale.returns.sum(visit => units_of(visit.items, sku)) + units_of(returning, sku)
   }
 
-  sale.returns.flat_map(visit => visit.items) + returning
+  sale.returned_earlier() + returning
 }
 
 pub fn settle(sale: Sale, returning: [Item]) -> Settlement {
