@@ -5,7 +5,7 @@ import cli
 import io
 import json
 import system
-import ./order { Item, Line, ReturnError, can_return, kept_lines, max_quantity, parse_item }
+import ./order { Item, ReturnError, Sku, can_return, kept_lines, max_quantity, parse_item }
 import ./sale { Sale }
 import ./settlement { settle }
 import ./statement { statement }
@@ -39,9 +39,9 @@ fn read_sale(file: cli.FileOrDash) -> Sale {
   sale
 }
 
-fn read_item(text: Str, order: [Line]) -> Item {
+fn read_item(text: Str, skus: Set<Sku>) -> Item {
   // "size=9" could be that product or nine of "size", and only the clerk knows which.
-  if text.has('=') and order.any(line => line.sku == text) {
+  if text.has('=') and skus.has(text) {
     fail Failure.bad_input(
       "\"{text}\" is itself a sku in the order, so type \"{text}=1\" to return one. "
         + "If you meant a quantity, put a 0 before it"
@@ -81,7 +81,8 @@ fn run(options: Options) {
   }
 
   sale = read_sale(options.sale)
-  returning = options.items.map(text => read_item(text, sale.order))
+  skus = Set.of(sale.order.map(line => line.sku))
+  returning = options.items.map(text => read_item(text, skus))
   print_statement(sale, returning)
 }
 

@@ -60,13 +60,19 @@ pub fn kept_lines(order: [Line], returned: [Item]) -> List<Line> {
     }
   }
 
-  for item in returned {
-    if not order.any(line => line.sku == item.sku) { fail ReturnError.not_in_order(item.sku) }
+  var counts = Map.of(order, line => (line.sku, 0))
+  for at, item in returned {
+    invariant every sku: Sku { counts.has(sku) == order.any(line => line.sku == sku) }
+    invariant every line in order { counts.get(line.sku) == units_of(returned[..at], line.sku) }
+    invariant every earlier in returned[..at] { counts.has(earlier.sku) }
+
+    edit count = counts.get(item.sku) else fail ReturnError.not_in_order(item.sku)
+    count += item.quantity
   }
 
   var kept = List<Line>()
   for line in order {
-    count = returned.sum(item => if item.sku == line.sku { item.quantity } else { 0 })
+    count = counts[line.sku]
     if count > line.quantity { fail ReturnError.too_many(line.sku, line.quantity, count) }
     kept.push(Line { ..line, quantity: line.quantity - count })
   }
