@@ -41,3 +41,4 @@
   tie, one deal can show as "lost" and another as "new", at no cost to anyone. Of threshold discounts
   that tie, it's the first in the file.
 - "Saved at purchase" comes from repricing the whole order, and not from the till's receipt.
+- A table's columns aren't lined up if padding its skus or names would take more than 50 MB.

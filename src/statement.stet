@@ -38,7 +38,25 @@ fn kept_section(kept: [Line]) -> Text {
   }
 
   if rows.is_empty() { return "Kept: nothing\n" }
-  "Kept:\n" + unicode.format_table(rows, [:left, :right, :right, :right])
+  "Kept:\n" + named_table(rows, [:left, :right, :right, :right])
+}
+
+const max_name_column_bytes = 50_000_000
+
+// Each row begins with a sku or a name, of any length. One that's very long, above thousands of
+// others, would pad them all to gigabytes, so such a table's columns aren't lined up.
+fn named_table(rows: [List<Text>], alignments: [unicode.Align]) -> Text {
+  if rows.all(row => row[0].size * rows.size <= max_name_column_bytes) {
+    return unicode.format_table(rows, alignments)
+  }
+
+  rows.map(row => unicode.format_table([copy row], alignments)).join("")
+}
+
+test "a very long name doesn't pad thousands of other rows" {
+  var rows: List<List<Text>> = List.filled(5_000, ["a", "1"])
+  rows[0][0] = "x".repeat(20_000)
+  expect named_table(rows, []) == "{rows[0][0]}  1\n" + "a  1\n".repeat(4_999)
 }
 
 fn deals_section(sale: Sale, settlement: Settlement) -> Text {
@@ -51,7 +69,7 @@ fn deals_section(sale: Sale, settlement: Settlement) -> Text {
 
 fn deals_table(rows: [List<Text>]) -> Text {
   heading: List<List<Text>> = [["Deals:", "Outcome", "Times", "Saved at purchase", "Saves now"]]
-  unicode.format_table(heading + rows, [:left, :left, :right, :right, :right])
+  named_table(heading + rows, [:left, :left, :right, :right, :right])
 }
 
 fn deal_rows(sale: Sale, settlement: Settlement) -> List<List<Text>> {
