@@ -7,48 +7,38 @@
 // A deal with one part has few nodes, so they're all laid out at the start. With several parts,
 // each can be ahead of the others by any amount, and the nodes multiply. So those are only laid out
 // as the search reaches them, and supply.stet says what lies ahead of one.
-import ./deals { Deal, free_units }
+import ./contenders { Contender }
+import ./deals { free_units }
 import ./money { Amount }
 import ./order { Count, Line }
 import ./supply { Offer, Supply }
 
 // Each path from the first node to the one with no slot left is one way to form whole sets.
 pub type ChoiceGraph {
-  deal: Deal,
+  pub readonly deal: Contender,
   line_count: Size,
-  pub readonly slots: List<Slot>,
+  slots: List<Slot>,
   pub readonly nodes: List<Node>,
   places: Map<Place, Bool>,  // in the same order as the nodes
 }
 
 // A decision: how many units of this line go in this part. Its choices run from the fewest units to
 // the most, and it has none until it's opened. The node at the end never has any, and its line is
-// the one after the basket's last.
-pub data Node { line: Size, part: Size, choices: List<Choice> }
+// the one after the basket's last. Choices of more than `most` units aren't worth trying.
+pub data Node { line: Size, part: Size, most: Count, choices: List<Choice> }
 
 // Savings are in cents. One may be negative, as a bundle's price is charged when a set is finished.
 pub data Choice { count: Count, saving: i128, next: Size }
 
-// A deal that the basket could earn, and the most units that it could need of each line.
-pub data Contender { deal: Size, graph: ChoiceGraph, limits: List<Int> }
-
 // A line that a part can take units from, and the units that later slots offer each part.
-pub data Slot { line: Size, part: Size, price: Amount, units: Count, to_come: List<Int> }
+data Slot { line: Size, part: Size, price: Amount, units: Count, most: Count, to_come: List<Int> }
 
 // What tells nodes apart: the slot, and the units that each part holds in unfinished sets.
 data Place { slot: Size, held: List<Int> }
 
-// The graph, or none if the basket is too small for even one set.
-pub fn choice_graph(deal: Deal, basket: [Line]) -> ChoiceGraph? {
-  require is_dearest_first(basket)
-
+// The basket has to be large enough for a set.
+pub fn choice_graph(deal: Contender, basket: [Line]) -> ChoiceGraph {
   slots = slots_of(deal, basket)
-  for at, part in deal.parts {
-    if slots.sum(slot => if slot.part == at { slot.units } else { 0 }) < part.quantity {
-      return none
-    }
-  }
-
   var graph = ChoiceGraph { deal, line_count: basket.size, slots, nodes: [], places: Map() }
   var next = graph.node_at(Place { slot: 0, held: List.filled(deal.parts.size, 0) })
   while graph.lazy_price() is none and next < graph.nodes.size {
@@ -69,7 +59,12 @@ fn ChoiceGraph.node_at(edit self, place: Place) -> Size {
   at = @places.position_or_insert(place, true)
   if at == @nodes.size {
     slot = @slots.get(place.slot)
-    @nodes.push(Node { line: slot?.line else @line_count, part: slot?.part else 0, choices: [] })
+    @nodes.push(Node {
+      line: slot?.line else @line_count,
+      part: slot?.part else 0,
+      most: slot?.most else 0,
+      choices: [],
+    })
   }
 
   at
@@ -149,33 +144,34 @@ pub fn Choice.worth(self, toll: Size, best_ahead: [i128]) -> i128 {
   @saving - i128(toll) * @count + best_ahead[@next]
 }
 
-pub fn is_dearest_first(basket: [Line]) -> Bool { basket.map(line => -line.price).is_sorted() }
-
-fn slots_of(deal: Deal, basket: [Line]) -> List<Slot> {
+fn slots_of(deal: Contender, basket: [Line]) -> List<Slot> {
   var slots = List<Slot>(), to_come = List.filled(deal.parts.size, 0)
-  for at, line in reverse basket {
-    for position, part in reverse deal.parts {
-      if line.quantity > 0 and part.skus.has(line.sku) {
-        slots.push(Slot {
-          line: at,
-          part: position,
-          price: line.price,
-          units: line.quantity,
-          to_come,
-        })
-
-        to_come[position] += line.quantity
-      }
+  for at, part in deal.parts {
+    for source in part.sources {
+      slots.push(Slot {
+        line: source.line,
+        part: at,
+        price: basket[source.line].price,
+        units: basket[source.line].quantity,
+        most: source.most,
+        to_come: [],
+      })
     }
   }
 
-  slots.reversed()
+  slots.sort_by(slot => slot.line)
+  for at in reverse 0..slots.size {
+    slots[at].to_come = to_come
+    to_come[slots[at].part] += slots[at].units
+  }
+
+  slots
 }
 
 // The numbers of units, up to `offered`, that a part can take so that every set that's begun can
 // still be finished. Leaving out the others keeps the graph small, and free of dead ends.
 fn possible_counts(
-  deal: Deal,
+  deal: Contender,
   part: Size,
   offered: Count,
   held: [Int],
@@ -204,7 +200,7 @@ fn possible_counts(
 }
 
 // Returns how many it removed.
-fn remove_whole_sets(deal: Deal, edit held: [Int]) -> Int {
+fn remove_whole_sets(deal: Contender, edit held: [Int]) -> Int {
   var sets = Int.max_value()
   for at, part in deal.parts { sets = min(sets, held[at] / part.quantity) }
   for at, part in deal.parts { held[at] -= sets * part.quantity }
@@ -212,7 +208,7 @@ fn remove_whole_sets(deal: Deal, edit held: [Int]) -> Int {
 }
 
 // What's saved by adding `count` units to a part that holds `held`, which finishes some sets.
-fn saving(deal: Deal, price: Amount, held: Int, count: Count, finished_sets: Int) -> i128 {
+fn saving(deal: Contender, price: Amount, held: Int, count: Count, finished_sets: Int) -> i128 {
   match deal.charge {
     :fixed(set_price) => i128(price.units) * count - i128(set_price.units) * finished_sets
     :dearest(pay_for) => price.units * free_units(held, count, deal.parts[0].quantity, pay_for)

@@ -1,11 +1,13 @@
 import random
+import ./contenders { contenders_among }
 import ./deals { deals_among }
 import ./model
 import ./promotions { Promotion }
 import ./samples { any_of, bundle, line, multi_buy }
 
 fn graph_of(take promotion: Promotion, basket: [Line]) -> ChoiceGraph? {
-  choice_graph(deals_among([promotion])[0], basket)
+  deal = contenders_among(deals_among([promotion]), basket).first() else return none
+  if deal.most_sets(basket) > 0 { choice_graph(deal, basket) } else { none }
 }
 
 // Each path from a node to the end, as its counts and its saving.
@@ -57,8 +59,8 @@ test "what lies ahead of each node is the worth of its best choice" (seed: u64) 
   var rng = random.new(seed)
   basket = model.random_order(edit rng).sorted_by(each => -each.price)
   tolls = basket.map(_ => Size(rng.between(0, 500)))
-  for deal in deals_among(model.random_promotions(edit rng)) {
-    var graph = choice_graph(deal, basket) else continue
+  for promotion in model.random_promotions(edit rng) {
+    var graph = graph_of(promotion, basket) else continue
     var best = List<i128>(), at = 0
     while at < graph.nodes.size {
       graph.open(at)

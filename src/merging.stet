@@ -1,11 +1,11 @@
 // Parts of a bundle that take the same products are interchangeable, so the search treats them as
 // one larger part. Otherwise it would try every way to share the same units among them.
-import ./deals { Deal, Pick }
-import ./order { Line, Quantity }
-import ./promotions { Part }
+import ./contenders { Contender, Need, Source }
+import ./deals { Pick }
+import ./order { Quantity }
 
 pub type Merged {
-  pub readonly deal: Deal,
+  pub readonly deal: Contender,
   shares: List<Share>,  // one for each of the original parts
 }
 
@@ -13,36 +13,38 @@ pub type Merged {
 data Share { merged_part: Size, per_set: Quantity }
 
 // Parts are compared by what they list of this basket, since other products make no difference.
-pub fn Merged.new(deal: Deal, basket: [Line]) -> Merged {
-  var parts = List<Part>(), shares = List<Share>(), last_with = Map<List<Bool>, Size>()
+pub fn Merged.new(deal: Contender) -> Merged {
+  var parts = List<Need>(), shares = List<Share>(), last_with = Map<List<Source>, Size>()
   for part in deal.parts {
-    products = basket.map(line => line.quantity > 0 and part.skus.has(line.sku))
-    if last_with.get(products) is some(at)
+    if last_with.get(part.sources) is some(at)
         and Quantity.of(parts[at].quantity + part.quantity) is some(quantity) {
       parts[at].quantity = quantity
       shares.push(Share { merged_part: at, per_set: part.quantity })
     } else {
-      last_with[products] = parts.size
+      last_with[part.sources] = parts.size
       shares.push(Share { merged_part: parts.size, per_set: part.quantity })
       parts.push(part)
     }
   }
 
-  Merged { deal: Deal { ..deal, parts }, shares }
+  Merged { deal: Contender { ..deal, parts }, shares }
 }
 
 // Shares out the merged deal's picks among the original parts. They have to form whole sets.
 pub fn Merged.split(self, picks: [Pick]) -> List<Pick> {
-  sets = @deal.sets(picks)
-  var split = List<Pick>(), left = picks.map(pick => Int(pick.count))
+  var split = List<Pick>(), unshared = List.filled(@deal.parts.size, List<Pick>())
+  for pick in reverse picks { unshared[pick.part].push(pick) }
+  sets = unshared[0].sum(pick => Int(pick.count)) / @deal.parts[0].quantity
   for part, share in @shares {
     var needed = sets * share.per_set
-    for at, pick in picks {
-      count = min(needed, left[at])
-      if pick.part != share.merged_part or count == 0 { continue }
+    while needed > 0 {
+      pick = unshared[share.merged_part].pop() else panic("the picks should form whole sets")
+      count = min(needed, pick.count)
       split.push(Pick { ..pick, part, count })
       needed -= count
-      left[at] -= count
+      if count < pick.count {
+        unshared[share.merged_part].push(Pick { ..pick, count: pick.count - count })
+      }
     }
   }
 

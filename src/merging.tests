@@ -1,10 +1,12 @@
+import ./contenders { contenders_among }
 import ./deals { deals_among }
 import ./order { max_quantity }
 import ./promotions { Parts }
 import ./samples { any_of, bundle, line }
 
 fn merged(take parts: Parts) -> Merged {
-  Merged(deals_among([bundle(1, parts)])[0], [line("a", 5, 9), line("b", 4, 9), line("c", 3, 0)])
+  basket = [line("a", 5, 9), line("b", 4, 9), line("c", 3, 0)]
+  Merged(contenders_among(deals_among([bundle(1, parts)]), basket)[0])
 }
 
 fn quantities(take parts: Parts) -> List<Quantity> {

@@ -5,12 +5,12 @@ part proofs/pricing
 import ./deals { Deal, Pick, deals_among, is_allowed }
 import ./money { Amount }
 import ./order { Line, shelf_total }
+import ./plans { best_plan }
 import ./promotions { Promotion }
 import ./rules {
   are_whole_sets, cents_saved, cents_saved_by, has_dearest_first, is_listed, keeps_the_rules,
   sets_in, share_of, unit_prices, units_for_part,
 }
-import ./search { best_plan }
 
 pub data Pricing {
   shelf: Amount,

@@ -1,8 +1,11 @@
 import random
 import ./bulk_model { PriceList }
-import ./deals { deals_among, is_allowed }
+import ./contenders { contenders_among }
+import ./deals { Deal, deals_among, is_allowed }
 import ./model
 import ./money { Money }
+import ./plans { best_plan }
+import ./tiers { limit_weaker_tiers }
 
 fn saving_of(plan: [Pick], basket: [Line], deals: [Deal]) -> Money {
   expect is_allowed(plan, basket, deals)
@@ -14,19 +17,25 @@ fn saving_of(plan: [Pick], basket: [Line], deals: [Deal]) -> Money {
   saving
 }
 
+fn graphs_of(deals: [Deal], basket: [Line]) -> List<ChoiceGraph> {
+  var contenders = contenders_among(deals, basket)
+  limit_weaker_tiers(edit contenders, basket)
+  contenders.filter(deal => deal.most_sets(basket) > 0).map(deal => choice_graph(deal, basket))
+}
+
 // These baskets are up to three times the size that the brute-force model can price.
 test "neither the tolls nor the split into groups changes the saving" (seed: u64) {
   var rng = random.new(seed)
   var basket = model.random_order(edit rng).sorted_by(line => -line.price)
   for edit line in basket { line.quantity *= rng.between(1, 3) }
   deals = deals_among(model.random_promotions(edit rng))
-  contenders = contenders_among(deals, basket)
-  if contenders.is_empty() { return }
+  rivals = graphs_of(deals, basket)
+  if rivals.is_empty() { return }
 
   best = saving_of(best_plan(basket, deals), basket, deals)
   for most_cents in [0, 1000] {
     tolls = List.filled_by(basket.size, _ => Size(rng.between(0, most_cents)))
-    expect saving_of(search(contenders, basket, tolls), basket, deals) == best
+    expect saving_of(search(rivals, basket, tolls), basket, deals) == best
   }
 }
 
@@ -37,7 +46,7 @@ test "the search finds the best plan for many units, whatever the tolls" (seed: 
   promotions = bulk_model.random_rivals(edit rng, basket)
     .filter(promotion => promotion is :multi_buy(_) | :bundle(_))
   deals = deals_among(promotions)
-  plan = search(contenders_among(deals, basket), basket, [Size(rng.between(0, 2000))])
+  plan = search(graphs_of(deals, basket), basket, [Size(rng.between(0, 2000))])
   expect basket[0].price * basket[0].quantity - saving_of(plan, basket, deals)
     == PriceList(basket, promotions).cheapest_price(basket)
 }

@@ -4,53 +4,51 @@
 // saves most per unit the line's leader. A batch of units that makes whole sets both for the leader
 // and for a rival can go from the rival to the leader at no loss. So some cheapest plan gives each
 // rival less than one such batch, and the search needn't try more.
-import ./deals { Deal }
-import ./order { Line, Quantity, max_quantity }
+import ./contenders { Contender }
+import ./order { Line, Quantity }
 
 // What a whole set from one line saves, in cents.
 data Rate { deal: Size, set_size: Quantity, saving: i128 }
 
-pub type Leaders { by_line: List<Rate?> }
+// Lowers the most units that each deal need try of the lines that it doesn't lead.
+pub fn limit_weaker_tiers(edit contenders: [Contender], basket: [Line]) {
+  leaders = leaders_by_line(contenders, basket)
+  for edit contender in contenders {
+    if contender.parts.size > 1 { continue }
+    set_size = contender.parts[0].quantity
+    for edit source in contender.parts[0].sources {
+      if leaders[source.line] is some(leader) and leader.deal != contender.deal {
+        batch = set_size / set_size.gcd(leader.set_size) * leader.set_size
+        source.most = min(source.most, batch - 1)
+      }
+    }
+  }
+}
 
 // Of deals that tie, the first leads.
-pub fn Leaders.new(deals: [Deal], basket: [Line]) -> Leaders {
-  var by_line = List<Rate?>()
-  for line in basket {
-    var leader: Rate? = none
-    for at, deal in deals {
-      rate = rate_of(at, deal, line) else continue
-      if leader is some(best) and rate.saving * best.set_size <= best.saving * rate.set_size {
+fn leaders_by_line(contenders: [Contender], basket: [Line]) -> List<Rate?> {
+  var leaders: List<Rate?> = List.filled(basket.size, none)
+  for contender in contenders {
+    [part] = contender.parts else continue
+    for source in part.sources {
+      rate = rate_of(contender, part.quantity, basket[source.line])
+      if leaders[source.line] is some(best)
+          and rate.saving * best.set_size <= best.saving * rate.set_size {
         continue
       }
 
-      leader = rate
+      leaders[source.line] = rate
     }
-
-    by_line.push(leader)
   }
 
-  Leaders { by_line }
+  leaders
 }
 
-// For each line, the most units that this deal could need of it.
-pub fn Leaders.limits_for(self, at: Size, deal: Deal) -> List<Int> {
-  @by_line.map(rate => {
-    if deal.parts is [part] and rate is some(leader) and leader.deal != at {
-      part.quantity / part.quantity.gcd(leader.set_size) * leader.set_size - 1
-    } else {
-      max_quantity
-    }
-  })
-}
-
-// This is none if the deal has several parts, or doesn't list the line's product.
-fn rate_of(at: Size, deal: Deal, line: Line) -> Rate? {
-  [part] = deal.parts else return none
-  if not part.skus.has(line.sku) { return none }
-  saving = match deal.charge {
-    :fixed(price) => i128(line.price.units) * part.quantity - price.units
-    :dearest(pay_for) => i128(line.price.units) * (part.quantity - pay_for)
+fn rate_of(contender: Contender, set_size: Quantity, line: Line) -> Rate {
+  saving = match contender.charge {
+    :fixed(price) => i128(line.price.units) * set_size - price.units
+    :dearest(pay_for) => i128(line.price.units) * (set_size - pay_for)
   }
 
-  Rate { deal: at, set_size: part.quantity, saving }
+  Rate { deal: contender.deal, set_size, saving }
 }

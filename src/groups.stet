@@ -1,0 +1,41 @@
+// Deals that have no line in common can be searched apart, each with only its own lines.
+import graph { UnionFind }
+import ./contenders { Contender }
+import ./order { Line }
+
+// The rivals' sources are positions in `basket`, and `origins` has those lines' places in the
+// whole.
+pub data Group { rivals: List<Contender>, basket: List<Line>, origins: List<Size> }
+
+// Leaves out the deals that the basket is too small for.
+pub fn rival_groups(take contenders: List<Contender>, basket: [Line]) -> List<Group> {
+  contenders.retain(contender => contender.most_sets(basket) > 0)
+  var linked_lines = UnionFind.new()
+  for contender in contenders {
+    lines = contender.lines()
+    for line in lines { _ = linked_lines.union(lines[0], line) }
+  }
+
+  var groups = Map<Size, List<Contender>>()
+  for contender in take contenders {
+    group = linked_lines.find(contender.parts[0].sources[0].line)
+    groups.get_or_insert(group, []).push(contender)
+  }
+
+  groups.into_list().map(((_, rivals)) => group_of(rivals, basket))
+}
+
+fn group_of(take rivals: List<Contender>, basket: [Line]) -> Group {
+  var origins = rivals.flat_map(rival => rival.lines())
+  origins.sort()
+  origins.dedup()
+  for edit rival in rivals {
+    for edit part in rival.parts {
+      for edit source in part.sources {
+        source.line = origins.partition_point(origin => origin < source.line)
+      }
+    }
+  }
+
+  Group { rivals, basket: origins.map(origin => basket[origin]), origins }
+}
