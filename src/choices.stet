@@ -7,6 +7,7 @@
 // A deal with one part has few nodes, so they're all laid out at the start. With several parts,
 // each can be ahead of the others by any amount, and the nodes multiply. So those are only laid out
 // as the search reaches them, and supply.stet says what lies ahead of one.
+import ./budget { Budget, halvings }
 import ./contenders { Contender }
 import ./deals { free_units }
 import ./money { Amount }
@@ -37,12 +38,13 @@ data Slot { line: Size, part: Size, price: Amount, units: Count, most: Count, to
 data Place { slot: Size, held: List<Int> }
 
 // The basket has to be large enough for a set.
-pub fn choice_graph(deal: Contender, basket: [Line]) -> ChoiceGraph {
+pub fn choice_graph(deal: Contender, basket: [Line], edit budget: Budget) -> ChoiceGraph {
+  budget.hold(deal.lines().size * (100 + 8 * deal.parts.size))
   slots = slots_of(deal, basket)
   var graph = ChoiceGraph { deal, line_count: basket.size, slots, nodes: [], places: Map() }
   var next = graph.node_at(Place { slot: 0, held: List.filled(deal.parts.size, 0) })
   while graph.lazy_price() is none and next < graph.nodes.size {
-    graph.open(next)
+    graph.open(next, edit budget)
     next += 1
   }
 
@@ -71,29 +73,35 @@ fn ChoiceGraph.node_at(edit self, place: Place) -> Size {
 }
 
 // Lays out a node's choices, and the nodes that they lead to, unless that's been done.
-pub fn ChoiceGraph.open(edit self, at: Size) {
+pub fn ChoiceGraph.open(edit self, at: Size, edit budget: Budget) {
   if not @nodes[at].choices.is_empty() { return }
   place = copy @places.key_at(at)
   slot = @slots.get(place.slot) else return
-  for count in possible_counts(@deal, slot.part, slot.units, place.held, slot.to_come) {
+  counts = possible_counts(@deal, slot.part, slot.units, place.held, slot.to_come)
+  budget.spend((counts.size + 1) * (20 + 6 * halvings(@nodes.size) + 12 * place.held.size))
+  budget.hold(counts.size * 36)
+  for count in counts {
     var held = copy place.held
     held[slot.part] += count
     finished = remove_whole_sets(@deal, edit held)
     saved = saving(@deal, slot.price, place.held[slot.part], count, finished)
+    known_nodes = @nodes.size
     next = @node_at(Place { slot: place.slot + 1, held })
+    if next == known_nodes { budget.hold(170 + 8 * place.held.size) }
     @nodes[at].choices.push(Choice { count, saving: saved, next })
   }
 }
 
 // Extends `best` to cover every node so far. It holds the most that can be saved on the way from
 // each node to the end, less a toll on each unit that's taken. `tolls` has one for each line.
-pub fn ChoiceGraph.look_ahead(self, tolls: [Size], edit best: List<i128>) {
+pub fn ChoiceGraph.look_ahead(self, tolls: [Size], edit best: List<i128>, edit budget: Budget) {
   if best.size == @nodes.size { return }
   if @lazy_price() is some(price) {
     while best.size < @nodes.size {
       slot = @places.key_at(best.size).slot
-      supply = @supply_from(slot, price, tolls)
+      supply = @supply_from(slot, price, tolls, edit budget)
       while best.size < @nodes.size and @places.key_at(best.size).slot == slot {
+        budget.spend(supply.steps_to_solve)
         best.push(supply.best_saving(@places.key_at(best.size).held))
       }
     }
@@ -104,6 +112,7 @@ pub fn ChoiceGraph.look_ahead(self, tolls: [Size], edit best: List<i128>) {
   // These nodes were opened in order, so each choice leads to a later one.
   best.grow_to(@nodes.size, 0)
   for at, node in reverse @nodes {
+    budget.spend(15 + 10 * node.choices.size)
     for position, choice in node.choices {
       saved = choice.worth(tolls[node.line], best)
       if position == 0 or saved > best[at] { best[at] = saved }
@@ -113,11 +122,20 @@ pub fn ChoiceGraph.look_ahead(self, tolls: [Size], edit best: List<i128>) {
 
 // Follows the path that saves most after tolls, adds the units that it takes of each line to
 // `demand`, and returns that saving.
-pub fn ChoiceGraph.follow_best_path(self, tolls: [Size], edit demand: [Int]) -> i128 {
-  if @lazy_price() is some(price) { return @supply_from(0, price, tolls).take_best(edit demand) }
+pub fn ChoiceGraph.follow_best_path(
+  self,
+  tolls: [Size],
+  edit demand: [Int],
+  edit budget: Budget,
+) -> i128 {
+  if @lazy_price() is some(price) {
+    supply = @supply_from(0, price, tolls, edit budget)
+    budget.spend(supply.steps_to_solve)
+    return supply.take_best(edit demand)
+  }
 
   var best_ahead = List<i128>(), at = 0
-  @look_ahead(tolls, edit best_ahead)
+  @look_ahead(tolls, edit best_ahead, edit budget)
   loop {
     node = @nodes[at]
     best = node.choices.max_by(choice => choice.worth(tolls[node.line], best_ahead)) else break
@@ -128,7 +146,14 @@ pub fn ChoiceGraph.follow_best_path(self, tolls: [Size], edit demand: [Int]) -> 
   best_ahead[0]
 }
 
-fn ChoiceGraph.supply_from(self, first_slot: Size, price: Amount, tolls: [Size]) -> Supply {
+fn ChoiceGraph.supply_from(
+  self,
+  first_slot: Size,
+  price: Amount,
+  tolls: [Size],
+  edit budget: Budget,
+) -> Supply {
+  budget.spend(500 + 35 * (@slots.size - first_slot + @deal.parts.size))
   offers = @slots[first_slot..].map(slot => Offer {
     line: slot.line,
     part: slot.part,

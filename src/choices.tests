@@ -1,4 +1,5 @@
 import random
+import ./budget { max_steps }
 import ./contenders { contenders_among }
 import ./deals { deals_among }
 import ./model
@@ -7,13 +8,15 @@ import ./samples { any_of, bundle, line, multi_buy }
 
 fn graph_of(take promotion: Promotion, basket: [Line]) -> ChoiceGraph? {
   deal = contenders_among(deals_among([promotion]), basket).first() else return none
-  if deal.most_sets(basket) > 0 { choice_graph(deal, basket) } else { none }
+  var budget = Budget(max_steps)
+  if deal.most_sets(basket) > 0 { choice_graph(deal, basket, edit budget) } else { none }
 }
 
 // Each path from a node to the end, as its counts and its saving.
 fn paths_from(edit graph: ChoiceGraph, node: Size) -> List<(List<Int>, i128)> {
   if graph.nodes[node].line == graph.line_count { return [([], 0)] }
-  graph.open(node)
+  var budget = Budget(max_steps)
+  graph.open(node, edit budget)
   expect not graph.nodes[node].choices.is_empty()
   var paths = List<(List<Int>, i128)>()
   for choice in copy graph.nodes[node].choices {
@@ -61,17 +64,17 @@ test "what lies ahead of each node is the worth of its best choice" (seed: u64) 
   tolls = basket.map(_ => Size(rng.between(0, 500)))
   for promotion in model.random_promotions(edit rng) {
     var graph = graph_of(promotion, basket) else continue
-    var best = List<i128>(), at = 0
+    var best = List<i128>(), at = 0, budget = Budget(max_steps)
     while at < graph.nodes.size {
-      graph.open(at)
-      graph.look_ahead(tolls, edit best)
+      graph.open(at, edit budget)
+      graph.look_ahead(tolls, edit best, edit budget)
       node = graph.nodes[at]
       expect best[at] == (node.choices.map(each => each.worth(tolls[node.line], best)).max() else 0)
       at += 1
     }
 
     var demand = List.filled(basket.size, 0)
-    expect graph.follow_best_path(tolls, edit demand) == best[0]
+    expect graph.follow_best_path(tolls, edit demand, edit budget) == best[0]
   }
 }
 
@@ -80,7 +83,7 @@ test "a bundle's best path asks for the units that are worth most after tolls" {
   basket = [line("a", 9, 2), line("b", 8, 5), line("c", 4, 3), line("d", 1, 9)]
   outfit = bundle(10, [any_of(["a", "b"]), any_of(["c", "d"])])
   graph = graph_of(outfit, basket) else panic("the deal should fit")
-  var demand = List.filled(basket.size, 0)
-  expect graph.follow_best_path([200, 0, 0, 0], edit demand) == 3 * 200
+  var demand = List.filled(basket.size, 0), budget = Budget(max_steps)
+  expect graph.follow_best_path([200, 0, 0, 0], edit demand, edit budget) == 3 * 200
   expect demand == [0, 3, 3, 0]
 }

@@ -5,6 +5,7 @@ import cli
 import io
 import json
 import system
+import ./budget { TooComplex }
 import ./order { Item, ReturnError, Sku, can_return, kept_lines, max_quantity, parse_item }
 import ./sale { Sale }
 import ./settlement { settle }
@@ -18,8 +19,8 @@ data Options {
 
 Options is cli.Cli { sale as "SALE", items as "ITEM" }
 
-// The ways that a run can fail. Each one holds the message for the clerk.
-type Failure = refused(Text) | bad_input(Text) | write_failed(Text)
+// The ways that a run can fail. Any text is the message for the clerk.
+type Failure = refused(Text) | bad_input(Text) | write_failed(Text) | too_complex
 
 fn read_sale(file: cli.FileOrDash) -> Sale {
   // The earlier returns are possible by themselves, so only this visit's items can be refused.
@@ -93,13 +94,18 @@ fn print_statement(sale: Sale, returning: [Item]) {
       and io.printed() == statement(sale, returning, settlement)
   }
 
-  claim if settle failed _ { fails Failure.refused(_) and io.printed() == "" }
-  claim if fails Failure.refused(_) { settle failed _ }
+  claim if settle failed _ { fails and io.printed() == "" }
+  claim (fails Failure.refused(_)) == (settle failed ReturnError(_))
+  claim (fails Failure.too_complex) == (settle failed TooComplex(_))
 
   settlement = settle(sale, returning) catch e {
-    fail Failure.refused(
-      describe(e) + if e is :too_many(..) { ", counting earlier visits" } else { "" }
-    )
+    match e {
+      ReturnError(problem) => {
+        hint = if problem is :too_many(..) { ", counting earlier visits" } else { "" }
+        fail Failure.refused(describe(problem) + hint)
+      }
+      TooComplex(_) => fail Failure.too_complex
+    }
   }
 
   io.with_stdout(print => print(statement(sale, returning, settlement))) catch e {
@@ -126,6 +132,7 @@ fn main() -> u8 {
       :refused(message) => report_error(1, message)
       :bad_input(message) => report_error(2, message)
       :write_failed(message) => report_error(3, message)
+      :too_complex => report_error(4, "the kept items are too complex to price")
     }
   }
 

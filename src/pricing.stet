@@ -2,10 +2,11 @@
 // subtotal never ends in a higher price, so the two can be chosen one after the other.
 part proofs/pricing
 
+import ./budget { max_steps }
 import ./deals { Deal, Pick, deals_among, is_allowed }
 import ./money { Amount }
 import ./order { Line, shelf_total }
-import ./plans { best_plan }
+import ./plans { Found, best_plan }
 import ./promotions { Promotion }
 import ./rules {
   are_whole_sets, cents_saved, cents_saved_by, has_dearest_first, is_listed, keeps_the_rules,
@@ -18,6 +19,7 @@ pub data Pricing {
   subtotal: Amount,  // after deals
   applied: List<Applied>,
   total: Amount,
+  steps: Int,  // the work that it took
 }
 
 // Whether no promotion is among the applied ones twice, or without having been used.
@@ -33,45 +35,61 @@ pub data Applied {
   saving: Amount,
 }
 
-// The basket has to be an order, or what's kept of one.
-pub fn price(basket: [Line], promotions: [Promotion]) -> Pricing {
+// The basket has to be an order, or what's kept of one. This fails with TooComplex, and never
+// settles for a dearer price, if the cheapest would take more than `limit` steps to find.
+pub fn price(basket: [Line], promotions: [Promotion], limit: Int = max_steps) -> Pricing {
+  // An empty basket is always priced, whatever the limit.
+  claim if basket.all(line => line.quantity == 0) { succeeds }
+
   // Nothing costs more than it does on the shelf, so an empty basket is free.
-  claim result.total <= result.shelf
-  claim result.shelf == basket.sum(line => line.price * line.quantity)
-
-  // The savings that are shown account for every cent of the difference.
-  claim result.shelf - result.applied.sum(applied => applied.saving) == result.total
-
-  // The deals take off just what the search's plan earns, and that plan keeps the rules.
-  claim result.plan == best_plan(dearest_first(basket), deals_among(promotions))
-  claim keeps_the_rules(result.plan, dearest_first(basket), deals_among(promotions))
-  claim result.subtotal.units
-    == result.shelf.units
-      - cents_saved_by(result.plan, dearest_first(basket), deals_among(promotions))
-
-  // Then at most one threshold discount comes off, and no other would take off more.
-  claim result.total == result.subtotal or any promotion in promotions {
-    result.total == result.subtotal - promotion.discount(result.shelf, result.subtotal)
+  claim if succeeds {
+    result.total <= result.shelf and result.shelf == basket.sum(line => line.price * line.quantity)
   }
 
-  claim every promotion in promotions {
-    result.total <= result.subtotal - promotion.discount(result.shelf, result.subtotal)
+  // The savings that are shown account for every cent of the difference.
+  claim if succeeds {
+    result.shelf - result.applied.sum(applied => applied.saving) == result.total
+  }
+
+  // The deals take off just what the search's plan earns, and that plan keeps the rules.
+  claim if succeeds {
+    best_plan(dearest_first(basket), deals_among(promotions), limit) returns found
+      and result.plan == found.picks
+      and keeps_the_rules(result.plan, dearest_first(basket), deals_among(promotions))
+      and result.subtotal.units
+        == result.shelf.units
+          - cents_saved_by(result.plan, dearest_first(basket), deals_among(promotions))
+  }
+
+  // Then at most one threshold discount comes off, and no other would take off more.
+  claim if succeeds {
+    result.total == result.subtotal or any promotion in promotions {
+      result.total == result.subtotal - promotion.discount(result.shelf, result.subtotal)
+    }
+  }
+
+  claim if succeeds {
+    every promotion in promotions {
+      result.total <= result.subtotal - promotion.discount(result.shelf, result.subtotal)
+    }
   }
 
   // Each saving that's shown is one that the basket earns, and no promotion is shown twice.
-  claim every applied in result.applied {
-    is_earned_deal(applied, result.plan, dearest_first(basket), deals_among(promotions))
-      or is_earned_discount(applied, promotions, result.shelf, result.subtotal)
+  claim if succeeds {
+    every applied in result.applied {
+      is_earned_deal(applied, result.plan, dearest_first(basket), deals_among(promotions))
+        or is_earned_discount(applied, promotions, result.shelf, result.subtotal)
+    }
   }
 
-  claim result.lists_each_once()
+  claim if succeeds { result.lists_each_once() }
 
   shelf = shelf_total(basket) else panic("an order's total is checked when it's read")
   lines = dearest_first(basket)
   deals = deals_among(promotions)
 
   // The search only proposes a plan. It's checked and priced here, by the deals' own rules.
-  plan = best_plan(lines, deals)
+  Found { picks: plan, steps } = best_plan(lines, deals, limit)
   if not is_allowed(plan, lines, deals) { panic("the search should only find allowed plans") }
 
   var applied = applied_deals(plan, lines, deals)
@@ -82,7 +100,7 @@ pub fn price(basket: [Line], promotions: [Promotion]) -> Pricing {
     applied.push(discount)
   }
 
-  Pricing { shelf, plan, subtotal, applied, total }
+  Pricing { shelf, plan, subtotal, applied, total, steps }
 }
 
 spec fn is_earned_deal(applied: Applied, plan: [Pick], lines: [Line], deals: [Deal]) -> Bool {

@@ -1,4 +1,5 @@
 import random
+import ./budget { TooComplex }
 import ./bulk_model { PriceList }
 import ./model
 import ./money { Money }
@@ -58,6 +59,20 @@ test "no way of using the promotions is cheaper" (seed: u64) {
     basket = model.random_order(edit rng)
     promotions = model.random_promotions(edit rng)
     expect price(basket, promotions).total == model.cheapest_price(basket, promotions)
+  }
+}
+
+test "a limit gives the cheapest price or none, and never a guess" (seed: u64) {
+  var rng = random.new(seed)
+  basket = model.random_order(edit rng)
+  promotions = model.random_promotions(edit rng)
+  needed = price(basket, promotions).steps
+  cheapest = model.cheapest_price(basket, promotions)
+  expect price(basket, promotions, limit: 0) fails TooComplex {}
+  for _ in 0..10 {
+    limit = rng.between(0, 2 * needed)
+    pricing = price(basket, promotions, limit) catch _ { continue }
+    expect pricing.total == cheapest and pricing.steps <= limit
   }
 }
 

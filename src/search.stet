@@ -6,6 +6,7 @@
 // regret too. Whatever the tolls are, a plan's saving and its regret then add up to the same
 // ceiling (see tolls.stet). So the plan with the least regret saves the most, and since no regret
 // is negative, Dijkstra's algorithm finds it.
+import ./budget { Budget, halvings }
 import ./choices { ChoiceGraph, choice_graph }
 import ./deals { Pick }
 import ./groups { Group }
@@ -20,32 +21,45 @@ data Step { from: Size, pick: Pick? }
 
 data Candidate { state: State, regret: i128, depth: Int, step: Step? }
 
-pub fn searched_plan(group: Group) -> List<Pick> {
-  rivals = group.rivals.map(rival => choice_graph(rival, group.basket))
-  tolls = choose_tolls(rivals, group.basket)
-  search(rivals, group.basket, tolls)
+pub fn searched_plan(group: Group, edit budget: Budget) -> List<Pick> {
+  rivals = group.rivals.map(rival => choice_graph(rival, group.basket, edit budget))
+  tolls = choose_tolls(rivals, group.basket, edit budget)
+  search(rivals, group.basket, tolls, edit budget)
 }
 
-fn search(take rivals: List<ChoiceGraph>, basket: [Line], tolls: [Size]) -> List<Pick> {
+fn search(
+  take rivals: List<ChoiceGraph>,
+  basket: [Line],
+  tolls: [Size],
+  edit budget: Budget,
+) -> List<Pick> {
+  state_bytes = 130 + 8 * rivals.size
   var best_ahead = List.filled(rivals.size, List<i128>())
   start = List.filled(rivals.size, Size(0))
   var settled = Map<State, Step?>(), queue = Heap<Candidate>()
   state = State { nodes: start, left: basket[next_turn(rivals, start).line].quantity }
   queue.push(Candidate { state, regret: 0, depth: 0, step: none }, is_ahead_of)
   loop {
+    budget.spend(40 * halvings(queue.size) + 10 * halvings(settled.size) + 5 * rivals.size)
     here = queue.pop(is_ahead_of) else panic("the plan that takes nothing is always open")
-    if settled.has(here.state) { continue }
+    if settled.has(here.state) {
+      budget.release(state_bytes)
+      continue
+    }
+
     from = settled.position_or_insert(here.state, here.step)
     Turn { rival, line } = next_turn(rivals, here.state.nodes)
     if line == basket.size { return picks_on_the_way(settled, here.step) }
 
     at = here.state.nodes[rival]
-    rivals[rival].open(at)
-    rivals[rival].look_ahead(tolls, edit best_ahead[rival])
+    rivals[rival].open(at, edit budget)
+    rivals[rival].look_ahead(tolls, edit best_ahead[rival], edit budget)
     node = rivals[rival].nodes[at]
     most = min(here.state.left, node.most)
     for choice in node.choices {
       if choice.count > most { break }
+      budget.spend(30 + 2 * rivals.size)
+      budget.hold(state_bytes)
       var next = State { nodes: here.state.nodes, left: here.state.left - choice.count }
       next.nodes[rival] = choice.next
       next_line = next_turn(rivals, next.nodes).line

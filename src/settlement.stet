@@ -1,7 +1,8 @@
 // Settles a visit. The total refund is worked out afresh from what's kept, and never from earlier
 // refunds, which is why the order of the returns can't matter.
+import ./budget { max_steps }
 import ./money { Amount, Refund }
-import ./order { Item, Line, can_return, kept_lines, units_of }
+import ./order { Item, Line, ReturnError, can_return, kept_lines, units_of }
 import ./pricing { Pricing, price }
 import ./sale { Sale, Visit, net_refund }
 
@@ -26,19 +27,23 @@ fn all_returned(sale: Sale, returning: [Item]) -> List<Item> {
   sale.returned_earlier() + returning
 }
 
-pub fn settle(sale: Sale, returning: [Item]) -> Settlement {
+// `limit` is the most steps that pricing one basket may take.
+pub fn settle(sale: Sale, returning: [Item], limit: Int = max_steps) -> Settlement {
   // A return is refused if, and only if, it has items that the customer doesn't hold.
-  claim succeeds == can_return(sale.order, all_returned(sale, returning))
+  claim (fails ReturnError(_)) == not can_return(sale.order, all_returned(sale, returning))
 
   // The total refund is the payment less the price of what's kept, or nothing if that costs more.
   claim if succeeds {
     result.kept == kept_lines(sale.order, all_returned(sale, returning))
-      and result.pricing == price(result.kept, sale.promotions)
+      and price(result.kept, sale.promotions, limit) returns cheapest
+      and result.pricing == cheapest
       and result.total_refund == max(sale.paid - result.pricing.total, 0)
   }
 
   // The deals are compared with those of the whole order, under the same promotions.
-  claim if succeeds { result.at_purchase == price(sale.order, sale.promotions) }
+  claim if succeeds {
+    price(sale.order, sale.promotions, limit) returns whole and result.at_purchase == whole
+  }
 
   // This visit makes up the difference from what has changed hands, in either direction.
   claim if succeeds {
@@ -59,13 +64,13 @@ pub fn settle(sale: Sale, returning: [Item]) -> Settlement {
   }
 
   kept = kept_lines(sale.order, all_returned(sale, returning))
-  pricing = price(kept, sale.promotions)
+  pricing = price(kept, sale.promotions, limit)
   total_refund: Amount = max(sale.paid - pricing.total, 0)
   refunded_earlier = net_refund(sale.returns) else panic("Visits has this as its rule")
   Settlement {
     kept,
     pricing,
-    at_purchase: price(sale.order, sale.promotions),
+    at_purchase: price(sale.order, sale.promotions, limit),
     total_refund,
     refunded_earlier,
     refund_now: total_refund - refunded_earlier,

@@ -3,6 +3,7 @@
 // Once the number of sets is fixed, each part simply takes the units that are worth most to it. And
 // each further set adds no more than the one before, so a binary search finds the best number. Two
 // parts may count on the same unit here, as they may in the graph. The search prevents that.
+import ./budget { halvings }
 import ./money { Amount }
 import ./order { Count, Quantity }
 
@@ -15,7 +16,11 @@ data Ranked { offer: Offer, units_before: Int, worth_before: i128 }
 // One part of the bundle, with its offers from the best down.
 data Stock { per_set: Quantity, offers: List<Ranked>, units: Int, worth: i128 }
 
-pub type Supply { parts: List<Stock>, set_price: Amount }
+pub type Supply {
+  parts: List<Stock>,
+  set_price: Amount,
+  pub readonly steps_to_solve: Int,  // the cost of a call of `best_saving` or `take_best`
+}
 
 // `per_set` has the quantity of each part.
 pub fn Supply.new(per_set: [Quantity], set_price: Amount, take offers: List<Offer>) -> Supply {
@@ -28,7 +33,9 @@ pub fn Supply.new(per_set: [Quantity], set_price: Amount, take offers: List<Offe
     part.worth += i128(offer.worth) * offer.units
   }
 
-  Supply { parts, set_price }
+  tries = 1 + halvings(parts.map(part => part.units / part.per_set).min() else 0)
+  steps_to_solve = tries * parts.sum(part => 16 + 4 * halvings(part.offers.size))
+  Supply { parts, set_price, steps_to_solve }
 }
 
 // The most that can be saved, in cents, if each part already holds these units of unfinished sets.

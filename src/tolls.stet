@@ -5,6 +5,7 @@
 // more to its rivals. What the deals can save after tolls, plus the tolls on the whole basket, is a
 // ceiling on any plan's saving, and the closer that is, the less the search has to try. This is
 // Lagrangian relaxation, with the tolls tuned by subgradient steps.
+import ./budget { Budget }
 import ./choices { ChoiceGraph }
 import ./order { Line }
 
@@ -15,11 +16,12 @@ const last_stride = 100
 const percent_kept_each_round = 98
 
 // A toll in cents for one unit of each line. The search needs them not to be negative.
-pub fn choose_tolls(rivals: [ChoiceGraph], basket: [Line]) -> List<Size> {
+pub fn choose_tolls(rivals: [ChoiceGraph], basket: [Line], edit budget: Budget) -> List<Size> {
   var tolls = List.filled(basket.size, Size(0)), stride = first_stride
   var best_tolls = tolls, lowest_ceiling: i128? = none
   while stride >= last_stride {
-    (ceiling, demand) = survey(rivals, basket, tolls)
+    budget.spend(100 + 20 * basket.size + 50 * rivals.size)
+    (ceiling, demand) = survey(rivals, basket, tolls, edit budget)
     if ceiling < (lowest_ceiling else ceiling + 1) {
       lowest_ceiling = ceiling
       best_tolls = tolls
@@ -36,10 +38,18 @@ pub fn choose_tolls(rivals: [ChoiceGraph], basket: [Line]) -> List<Size> {
 
 // Lets each deal take its best path as if it had no rivals. Returns the ceiling on the saving, and
 // how many units of each line were taken.
-fn survey(rivals: [ChoiceGraph], basket: [Line], tolls: [Size]) -> (i128, List<Int>) {
+fn survey(
+  rivals: [ChoiceGraph],
+  basket: [Line],
+  tolls: [Size],
+  edit budget: Budget,
+) -> (i128, List<Int>) {
   var ceiling = i128(0), demand = List.filled(basket.size, 0)
   for at, line in basket { ceiling += i128(tolls[at]) * line.quantity }
-  for rival in rivals { ceiling += rival.follow_best_path(tolls, edit demand) }
+  for rival in rivals {
+    ceiling += rival.follow_best_path(tolls, edit demand, edit budget)
+  }
+
   (ceiling, demand)
 }
 

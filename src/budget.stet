@@ -1,0 +1,50 @@
+// The limit on the work of pricing a basket.
+//
+// The code counts its own steps and bytes, and never asks the clock or the allocator, so a sale
+// gets the same result on any machine. The costs that it passes here were measured, to make a step
+// about a nanosecond. slow/limits.py checks them.
+
+pub const max_steps = 4_200_000_000
+const max_bytes = 1_600_000_000
+
+pub data TooComplex {}
+
+pub type Budget { pub readonly limit: Int, pub readonly steps: Int, bytes: Int }
+
+pub fn Budget.new(limit: Int) -> Budget { Budget { limit, steps: 0, bytes: 0 } }
+
+// Call this before the work. If it fails, the steps are left for other work.
+pub fn Budget.spend(edit self, steps: Int) {
+  if steps > @limit - @steps { fail TooComplex {} }
+  @steps += steps
+}
+
+// Counts memory that's about to be used. Filling it takes time too.
+pub fn Budget.hold(edit self, bytes: Int) {
+  if bytes > max_bytes - @bytes { fail TooComplex {} }
+  @spend(bytes * 2 / 3)
+  @bytes += bytes
+}
+
+pub fn Budget.release(edit self, bytes: Int) { @bytes -= bytes }
+
+pub fn Budget.release_all(edit self) { @bytes = 0 }
+
+// About how many times a count can be halved, for the cost of a sort, a heap or a binary search.
+pub fn halvings(count: Int) -> Int { 64 - Int(u64(count).leading_zeros()) }
+
+test "steps can be spent up to the limit, and no further" {
+  var budget = Budget(10)
+  budget.spend(7)
+  expect budget.spend(4) fails TooComplex {}
+  budget.spend(3)
+  expect budget.steps == 10
+}
+
+test "memory counts until it's released" {
+  var budget = Budget(max_steps)
+  budget.hold(max_bytes)
+  expect budget.hold(1) fails TooComplex {}
+  budget.release(1)
+  budget.hold(1)
+}
