@@ -1,10 +1,6 @@
 # Notes
 
 ## Open questions
-- **Should an order that's too slow to price be refused?** The spec gives no limit, so the search
-  runs until it ends or memory runs out. README.md shows that small orders can get there, and that
-  even a full return has to wait. With a limit, the clerk would get an error in place of a hang, but
-  some orders that finish today would be refused.
 - **In a tie, should the deals from the purchase be the ones shown?** Today they needn't be. Buy
   three shirts and a polo at 10.00 each, under "any 3 for 2" and "2 shirts for 10.00", and return the
   polo. The second deal shows as "lost" and the first as "new", though every shirt is kept. The money
@@ -13,12 +9,15 @@
 ## Rules that must always hold
 1. I get back, in total, what I paid minus the price of what I keep: never less than nothing, and
    never more than I paid.
-2. If I return everything, I get back every cent.
+2. If I return everything, I get back every cent, however hard the order is to price.
 3. The same returns end at the same total, in any order and over any number of visits.
 4. If earlier refunds were too generous, I owe back exactly the difference.
-5. What I keep is charged at the cheapest price that the original promotions allow.
+5. What I keep is charged at the cheapest price that the original promotions allow. A limit never
+   gives me a guess.
 6. No item counts toward two deals, and a deal only counts when all of its items are kept.
 7. Nobody can return an item that they didn't buy, or return it twice.
+8. A run on a file of up to 1 MB ends within about 20 seconds and 2 GB, and the same sale and items
+   get the same result on any machine.
 
 ## Other rules
 - Spending toward a threshold is the shelf price of the kept items, before deals, and has to be

@@ -1,6 +1,6 @@
 // Settles a visit. The total refund is worked out afresh from what's kept, and never from earlier
 // refunds, which is why the order of the returns can't matter.
-import ./budget { max_steps }
+import ./budget { TooComplex, max_steps }
 import ./money { Amount, Refund }
 import ./order { Item, Line, ReturnError, can_return, kept_lines, units_of }
 import ./pricing { Pricing, price }
@@ -8,14 +8,15 @@ import ./sale { Sale, Visit, net_refund }
 
 pub type Settlement {
   pub readonly kept: List<Line>,
-  pub readonly pricing: Pricing,      // of what's kept
-  pub readonly at_purchase: Pricing,  // of the whole order, to show which deals survived
-  pub readonly total_refund: Amount,  // over all visits, including this one
+  pub readonly pricing: Pricing,       // of what's kept
+  pub readonly at_purchase: Pricing?,  // of the whole order, unless that's too complex to price
+  pub readonly total_refund: Amount,   // over all visits, including this one
   pub readonly refunded_earlier: Amount,
   pub readonly refund_now: Refund,  // negative if the customer owes money back
 }
   claim @refunded_earlier + @refund_now == @total_refund
-  claim @pricing.lists_each_once() and @at_purchase.lists_each_once()
+  claim @pricing.lists_each_once()
+  claim if @at_purchase is some(whole) { whole.lists_each_once() }
 
 // All that has come back, on earlier visits and on this one.
 fn all_returned(sale: Sale, returning: [Item]) -> List<Item> {
@@ -32,6 +33,16 @@ pub fn settle(sale: Sale, returning: [Item], limit: Int = max_steps) -> Settleme
   // A return is refused if, and only if, it has items that the customer doesn't hold.
   claim (fails ReturnError(_)) == not can_return(sale.order, all_returned(sale, returning))
 
+  // Otherwise only the kept items can stop a visit, and never the whole order.
+  claim if can_return(sale.order, all_returned(sale, returning)) {
+    succeeds
+      == (price(
+        kept_lines(sale.order, all_returned(sale, returning)),
+        sale.promotions,
+        limit,
+      ) returns _)
+  }
+
   // The total refund is the payment less the price of what's kept, or nothing if that costs more.
   claim if succeeds {
     result.kept == kept_lines(sale.order, all_returned(sale, returning))
@@ -42,7 +53,11 @@ pub fn settle(sale: Sale, returning: [Item], limit: Int = max_steps) -> Settleme
 
   // The deals are compared with those of the whole order, under the same promotions.
   claim if succeeds {
-    price(sale.order, sale.promotions, limit) returns whole and result.at_purchase == whole
+    if price(sale.order, sale.promotions, limit) returns whole {
+      result.at_purchase == whole
+    } else {
+      result.at_purchase is none
+    }
   }
 
   // This visit makes up the difference from what has changed hands, in either direction.
@@ -58,23 +73,29 @@ pub fn settle(sale: Sale, returning: [Item], limit: Int = max_steps) -> Settleme
       and result.refund_now <= sale.paid
   }
 
-  // A customer who has brought everything back has had every cent back.
-  claim if succeeds and is_all_back(sale.order, all_returned(sale, returning)) {
-    sale.returns.sum(visit => visit.refunded) + result.refund_now == sale.paid
+  // A customer who has brought everything back gets every cent back, however hard the order is.
+  claim if can_return(sale.order, all_returned(sale, returning))
+      and is_all_back(sale.order, all_returned(sale, returning)) {
+    succeeds and sale.returns.sum(visit => visit.refunded) + result.refund_now == sale.paid
   }
 
   kept = kept_lines(sale.order, all_returned(sale, returning))
   pricing = price(kept, sale.promotions, limit)
+  at_purchase = if kept == sale.order { pricing } else { price_of_order(sale, limit) }
   total_refund: Amount = max(sale.paid - pricing.total, 0)
   refunded_earlier = net_refund(sale.returns) else panic("Visits has this as its rule")
   Settlement {
     kept,
     pricing,
-    at_purchase: price(sale.order, sale.promotions, limit),
+    at_purchase,
     total_refund,
     refunded_earlier,
     refund_now: total_refund - refunded_earlier,
   }
+}
+
+fn price_of_order(sale: Sale, limit: Int) -> Pricing? {
+  price(sale.order, sale.promotions, limit) catch TooComplex(_) { none }
 }
 
 spec fn is_all_back(order: [Line], returned: [Item]) -> Bool {

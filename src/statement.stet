@@ -85,39 +85,49 @@ fn deal_rows(sale: Sale, settlement: Settlement) -> List<List<Text>> {
       describes(rows[row], earlier, sale, settlement)
     }
 
-    before = use_of(at, settlement.at_purchase)
     now = use_of(at, settlement.pricing)
-    if before.times == 0 and now.times == 0 { continue }
-    rows.push([
-      "  {promotion.title()}",
-      outcome(before.times, now.times),
-      "{before.times} -> {now.times}",
-      "{before.saving}",
-      "{now.saving}",
-    ])
+    name = "  {promotion.title()}"
+    if settlement.at_purchase is some(whole) {
+      before = use_of(at, whole)
+      if before.times == 0 and now.times == 0 { continue }
+      rows.push([
+        name,
+        outcome(before.times, now.times),
+        "{before.times} -> {now.times}",
+        "{before.saving}",
+        "{now.saving}",
+      ])
+    } else if now.times != 0 {
+      rows.push([name, "?", "? -> {now.times}", "?", "{now.saving}"])
+    }
   }
 
   rows
 }
 
-// Which of the first promotions applied at purchase, or apply now.
+// Which of the first promotions are known to have applied at purchase, or apply now.
 spec fn shown_among(count: Int, settlement: Settlement) -> [Int] {
   range_list(0, count).filter(
-    at => settlement.at_purchase.applied.any(applied => applied.promotion == at)
+    at => (settlement.at_purchase is some(whole)
+        and whole.applied.any(applied => applied.promotion == at))
       or settlement.pricing.applied.any(applied => applied.promotion == at)
   )
 }
 
 spec fn describes(cells: [Text], at: Int, sale: Sale, settlement: Settlement) -> Bool {
   if not 0 <= at < sale.promotions.size { return false }
-  before = use_of(at, settlement.at_purchase)
   now = use_of(at, settlement.pricing)
   cells.size == 5
     and cells[0] == "  {sale.promotions[at].title()}"
-    and cells[1] == outcome(before.times, now.times)
-    and cells[2] == "{before.times} -> {now.times}"
-    and cells[3] == "{before.saving}"
     and cells[4] == "{now.saving}"
+    and if settlement.at_purchase is some(whole) {
+      before = use_of(at, whole)
+      cells[1] == outcome(before.times, now.times)
+        and cells[2] == "{before.times} -> {now.times}"
+        and cells[3] == "{before.saving}"
+    } else {
+      cells[1] == "?" and cells[2] == "? -> {now.times}" and cells[3] == "?"
+    }
 }
 
 fn use_of(promotion: Size, pricing: Pricing) -> Applied {
@@ -185,9 +195,12 @@ fn totals_section(sale: Sale, settlement: Settlement) -> Text {
 // Explains the figures that a customer is likely to question.
 fn remarks_section(sale: Sale, settlement: Settlement) -> Text {
   var remarks = ""
-  if sale.paid != settlement.at_purchase.total {
-    remarks.add(
-      "Note: the whole order prices at {settlement.at_purchase.total}, but {sale.paid} was paid.\n"
+  match settlement.at_purchase {
+    some(whole) => if sale.paid != whole.total {
+      remarks.add("Note: the whole order prices at {whole.total}, but {sale.paid} was paid.\n")
+    }
+    none => remarks.add(
+      "Note: the whole order is too complex to price, so the deals at purchase aren't known.\n"
     )
   }
 
