@@ -13,7 +13,12 @@ pub data Term { variable: Size, factor: Int }
 
 // A variable that's the sum of its terms, or is free to choose if it has none. Terms can only name
 // free variables, and only those have a gain, which is what each unit adds to the total.
-pub data Variable { range: Range, gain: i128 = 0, terms: List<Term> = [] }
+pub data Variable {
+  range: Range,
+  gain: i128 = 0,
+  terms: List<Term> = [],
+  priority: Int = 0,  // of splits that look as good, branching.stet takes the highest
+}
 
 pub data Fraction { numerator: i128, denominator: Int }
 
@@ -85,6 +90,41 @@ pub fn Tableau.values(self, ranges: [Range]) -> List<Fraction> {
   for at, column in @columns { values[column.variable].numerator = ends[at] }
   for at, row in @rows { values[@row_variables[at]] = row.value(ends) }
   values
+}
+
+// A variable whose value is between `floor` and the next whole number, and about how far the
+// ceiling would fall if it had to be on either side.
+pub data Split { variable: Size, floor: Int, loss_below: F64, loss_above: F64 }
+
+// One for each value in the last solution that isn't a whole number.
+pub fn Tableau.splits(self, ranges: [Range], edit budget: Budget) -> List<Split> {
+  budget.spend(100 + 3 * (@rows.size + 1) * (@columns.size + 8))
+  ends = @ends(ranges)
+  var splits = List<Split>()
+  for at, row in @rows {
+    value = row.value(ends)
+    remainder = Int(value.numerator.floor_mod(row.denominator))
+    if remainder == 0 { continue }
+    splits.push(Split {
+      variable: @row_variables[at],
+      floor: Int(value.floor()),
+      loss_below: @loss(Breach { row: at, is_too_high: true }, remainder, ranges),
+      loss_above: @loss(
+        Breach { row: at, is_too_high: false },
+        row.denominator - remainder,
+        ranges,
+      ),
+    })
+  }
+
+  splits
+}
+
+// What one pivot would lose, to move a row's numerator this far.
+fn Tableau.loss(self, breach: Breach, distance: Int, ranges: [Range]) -> F64 {
+  column = @cheapest_column(breach, ranges) else return F64.infinity()
+  moved = F64(distance) / F64(@rows[breach.row].entries[column].abs())
+  moved * F64(@total.entries[column].abs()) / F64(@total.denominator)
 }
 
 fn Tableau.ends(self, ranges: [Range]) -> List<Int> {
