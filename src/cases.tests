@@ -1,0 +1,154 @@
+// Sales that the owner sent in, with the statements that they should give.
+import server/scenarios { CommandResult, run_command }
+import ./main
+
+fn expect_statement(sale: Str, items: Str, statement: Str) {
+  scenarios.run(main.main, autostart: false, files: [("sale.json", sale)], () => {
+    expect run_command("sale.json {items}") == CommandResult { stdout: statement }
+  })
+}
+
+test "a caterer's 361 units under two bundles are priced" with scenarios {
+  sale = """
+    \{"order": [
+      \{"sku": "coffee", "price": 30.99, "quantity": 157},
+      \{"sku": "tea", "price": 24.99, "quantity": 69},
+      \{"sku": "mug", "price": 9.99, "quantity": 48},
+      \{"sku": "spoon", "price": 1.99, "quantity": 87}],
+     "paid": 5607.99,
+     "promotions": [
+      \{"type": "bundle", "name": "Mug set", "price": 37.92, "parts": [
+        \{"skus": ["mug"], "quantity": 1},
+        \{"skus": ["tea", "mug", "spoon", "coffee"], "quantity": 1},
+        \{"skus": ["tea", "coffee"], "quantity": 1}]},
+      \{"type": "bundle", "name": "Gift set", "price": 43.08, "parts": [
+        \{"skus": ["spoon"], "quantity": 1},
+        \{"skus": ["tea", "mug", "coffee"], "quantity": 2},
+        \{"skus": ["mug"], "quantity": 1}]}]}
+    """
+  expect_statement(
+    sale,
+    "coffee",
+    """
+      Kept:
+        coffee  156 x  30.99  4834.44
+        tea      69 x  24.99  1724.31
+        mug      48 x   9.99   479.52
+        spoon    87 x   1.99   173.13
+
+      Deals:     Outcome      Times  Saved at purchase  Saves now
+        Mug set  survived  48 -> 48            1634.40    1634.40
+
+      Paid                 5607.99
+      Price of kept items  5577.00
+      Total refund           30.99
+      Refunded earlier        0.00
+      REFUND NOW             30.99
+
+      Once it's settled, add this to the sale's "returns":
+        \{"items":[\{"sku":"coffee","quantity":1}],"refunded":30.99}
+
+      """,
+  )
+}
+
+test "a club's 634 units under two bundles and a multi-buy are priced" with scenarios {
+  sale = """
+    \{"order": [
+      \{"sku": "cap", "price": 14.99, "quantity": 133},
+      \{"sku": "polo", "price": 25.99, "quantity": 14},
+      \{"sku": "tee", "price": 13.99, "quantity": 113},
+      \{"sku": "hoodie", "price": 26.99, "quantity": 374}],
+     "paid": 8513.97,
+     "promotions": [
+      \{"type": "bundle", "name": "Team kit", "price": 60.06, "parts": [
+        \{"skus": ["tee", "hoodie", "cap"], "quantity": 1},
+        \{"skus": ["cap", "polo", "hoodie"], "quantity": 1},
+        \{"skus": ["tee", "polo", "cap", "hoodie"], "quantity": 2}]},
+      \{"type": "bundle", "name": "Trio", "price": 55.32, "parts": [
+        \{"skus": ["tee", "hoodie", "polo", "cap"], "quantity": 1},
+        \{"skus": ["hoodie", "tee"], "quantity": 2}]},
+      \{"type": "multi_buy", "name": "4 for 3", "buy": 4, "pay_for": 3,
+        "skus": ["tee", "polo", "cap", "hoodie"]}]}
+    """
+  expect_statement(
+    sale,
+    "cap",
+    """
+      Kept:
+        cap     132 x  14.99   1978.68
+        polo     14 x  25.99    363.86
+        tee     113 x  13.99   1580.87
+        hoodie  374 x  26.99  10094.26
+
+      Deals:      Outcome      Times  Saved at purchase  Saves now
+        Team kit  survived  97 -> 97            4632.30    4632.30
+        4 for 3   survived  61 -> 61             886.39     886.39
+
+      Paid                 8513.97
+      Price of kept items  8498.98
+      Total refund           14.99
+      Refunded earlier        0.00
+      REFUND NOW             14.99
+
+      Once it's settled, add this to the sale's "returns":
+        \{"items":[\{"sku":"cap","quantity":1}],"refunded":14.99}
+
+      """,
+  )
+}
+
+test "287 bottles under four bundles are priced" with scenarios {
+  sale = """
+    \{"order": [
+      \{"sku": "rioja", "price": 31.99, "quantity": 35},
+      \{"sku": "barolo", "price": 34.99, "quantity": 86},
+      \{"sku": "malbec", "price": 23.99, "quantity": 19},
+      \{"sku": "chablis", "price": 25.99, "quantity": 2},
+      \{"sku": "merlot", "price": 24.99, "quantity": 62},
+      \{"sku": "cava", "price": 18.99, "quantity": 83}],
+     "paid": 4951.71,
+     "promotions": [
+      \{"type": "bundle", "name": "Red four", "price": 71.47, "parts": [
+        \{"skus": ["barolo", "merlot", "rioja", "malbec", "chablis"], "quantity": 2},
+        \{"skus": ["barolo", "malbec", "cava"], "quantity": 1},
+        \{"skus": ["barolo", "rioja", "malbec", "chablis", "cava"], "quantity": 1}]},
+      \{"type": "bundle", "name": "Merlot four", "price": 84.45, "parts": [
+        \{"skus": ["barolo", "rioja", "chablis", "cava", "merlot"], "quantity": 2},
+        \{"skus": ["merlot", "malbec"], "quantity": 1},
+        \{"skus": ["merlot"], "quantity": 1}]},
+      \{"type": "bundle", "name": "Barolo three", "price": 72.78, "parts": [
+        \{"skus": ["chablis", "merlot", "cava", "barolo", "malbec"], "quantity": 1},
+        \{"skus": ["barolo"], "quantity": 2}]},
+      \{"type": "bundle", "name": "Mixed four", "price": 68.94, "parts": [
+        \{"skus": ["cava", "malbec", "rioja", "barolo"], "quantity": 1},
+        \{"skus": ["malbec", "cava", "barolo"], "quantity": 1},
+        \{"skus": ["chablis", "rioja", "merlot", "cava"], "quantity": 2}]}]}
+    """
+  expect_statement(
+    sale,
+    "rioja",
+    """
+      Kept:
+        rioja    34 x  31.99  1087.66
+        barolo   86 x  34.99  3009.14
+        malbec   19 x  23.99   455.81
+        chablis   2 x  25.99    51.98
+        merlot   62 x  24.99  1549.38
+        cava     83 x  18.99  1576.17
+
+      Deals:        Outcome      Times  Saved at purchase  Saves now
+        Mixed four  survived  71 -> 71            2810.42    2797.42
+
+      Paid                 4951.71
+      Price of kept items  4932.72
+      Total refund           18.99
+      Refunded earlier        0.00
+      REFUND NOW             18.99
+
+      Once it's settled, add this to the sale's "returns":
+        \{"items":[\{"sku":"rioja","quantity":1}],"refunded":18.99}
+
+      """,
+  )
+}
