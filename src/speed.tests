@@ -1,6 +1,7 @@
 // Orders that a search could get lost in, though their cheapest price is easy to see.
 import random
 import tasks
+import ./budget { max_steps }
 import ./bulk_model { PriceList }
 import ./money { Money }
 import ./order { Line, Quantity, Sku }
@@ -129,4 +130,49 @@ test "any quantity tiers on one product are priced promptly" (seed: u64) {
   basket = [line("screw", Money.units(rng.between(1, 500)), rng.between(20_000, 50_000))]
   tiers = List.filled_by(rng.between(2, 4), _ => random_tier(edit rng, basket[0]))
   expect price_promptly(basket, tiers) == PriceList(basket, tiers).cheapest_price(basket)
+}
+
+// Prices are often round or all the same, so that ties come up.
+fn random_bulk_order(edit rng: random.Rng) -> List<Line> {
+  (step, most_steps) = [(100, 35), (500, 4), (1000, 1)][rng.below(3)]
+  List.filled_by(rng.between(3, 6), at => {
+    line("p{at}", Money.units(step * rng.between(1, most_steps)), rng.between(100, 999))
+  })
+}
+
+fn some_of(order: [Line], edit rng: random.Rng) -> List<Line> {
+  count = rng.between(1, order.size)
+  rng.sample(order, count)
+}
+
+// A bundle is often at a price per unit that others have too.
+fn random_bulk_deal(order: [Line], edit rng: random.Rng) -> Promotion {
+  if rng.chance(0.4) {
+    buy = rng.between(2, 6)
+    skus = skus_of(some_of(order, edit rng))
+    return multi_buy(skus, buy, pay_for: rng.between(buy / 2, buy - 1))
+  }
+
+  parts = List.filled_by(rng.between(1, 3), _ => {
+    any_of(skus_of(some_of(order, edit rng)), rng.between(1, 3))
+  })
+
+  cents_each = if rng.chance(0.5) { 750 } else { rng.between(300, 2000) }
+  bundle(Money.units(cents_each * parts.sum(part => Int(part.quantity))), parts)
+}
+
+// No model can price these. But the cheapest price is never more than that of the same units bought
+// in two goes, and leaving out a few units tries the neighbors of the plan that was found.
+test "any bulk order under three or four deals is priced well within the limit" (seed: u64) {
+  var rng = random.new(seed)
+  order = random_bulk_order(edit rng)
+  deals = List.filled_by(rng.between(3, 4), _ => random_bulk_deal(order, edit rng))
+  limit = max_steps / 10
+  few = order.map(each => Line { ..each, quantity: rng.between(0, 2) })
+  rest = List.filled_by(order.size, at => {
+    Line { ..order[at], quantity: order[at].quantity - few[at].quantity }
+  })
+
+  expect price(order, deals, limit).total
+    <= price(rest, deals, limit).total + PriceList(few, deals).cheapest_price(few)
 }
