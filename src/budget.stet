@@ -4,7 +4,7 @@
 // gets the same result on any machine. The costs that it passes here were measured, to make a step
 // about a nanosecond. slow/limits.py checks them.
 
-pub const max_steps = 4_200_000_000
+pub const max_steps = 6_300_000_000
 const max_bytes = 1_600_000_000
 
 pub data TooComplex {}
@@ -13,9 +13,13 @@ pub type Budget { pub readonly limit: Int, pub readonly steps: Int, bytes: Int }
 
 pub fn Budget.new(limit: Int) -> Budget { Budget { limit, steps: 0, bytes: 0 } }
 
-// Call this before the work. If it fails, the steps are left for other work.
+// Running out uses up what was left, so that a budget can't be tried again and again for nothing.
 pub fn Budget.spend(edit self, steps: Int) {
-  if steps > @limit - @steps { fail TooComplex {} }
+  if steps > @limit - @steps {
+    @steps = @limit
+    fail TooComplex {}
+  }
+
   @steps += steps
 }
 
@@ -36,9 +40,14 @@ pub fn halvings(count: Int) -> Int { 64 - Int(u64(count).leading_zeros()) }
 test "steps can be spent up to the limit, and no further" {
   var budget = Budget(10)
   budget.spend(7)
-  expect budget.spend(4) fails TooComplex {}
   budget.spend(3)
-  expect budget.steps == 10
+  expect budget.spend(1) fails TooComplex {}
+}
+
+test "a budget that has run out stays out" {
+  var budget = Budget(10)
+  expect budget.spend(11) fails TooComplex {}
+  expect budget.spend(1) fails TooComplex {}
 }
 
 test "memory counts until it's released" {

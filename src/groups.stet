@@ -39,3 +39,6 @@ fn group_of(take rivals: List<Contender>, basket: [Line]) -> Group {
 
   Group { rivals, basket: origins.map(origin => basket[origin]), origins }
 }
+
+// The pairs of a part and a line that it can take from, over all the rivals.
+pub fn Group.source_count(self) -> Int { @rivals.sum(rival => rival.lines().size) }

@@ -22,6 +22,22 @@ cat > sale.json <<'END'
 END
 expect_refund 26.00 tie=3
 
+# A million each of four products. Taking off the three dearest units takes off one set.
+order='"order": [{"sku": "a", "price": 4, "quantity": 1000000}, {"sku": "b", "price": 3, "quantity": 1000000},
+                 {"sku": "c", "price": 2, "quantity": 1000000}, {"sku": "d", "price": 1, "quantity": 1000000}]'
+cat > sale.json <<END
+{$order, "paid": 6666668,
+ "promotions": [{"type": "multi_buy", "name": "3 for 2", "skus": ["a", "b", "c", "d"], "buy": 3, "pay_for": 2}]}
+END
+expect_refund 8.00 a=3
+
+# The same, where every unit is in a pair at 3.00.
+cat > sale.json <<END
+{$order, "paid": 6000000,
+ "promotions": [{"type": "bundle", "name": "Pair", "price": 3, "parts": [{"skus": ["a", "b"]}, {"skus": ["c", "d"]}]}]}
+END
+expect_refund 2.00 a
+
 # products COUNT prints the start of a sale of p1 at 1.00, p2 at 2.00 and so on, all in one 3 for 2.
 products() {
   printf '{"order": [%s],\n' "$(seq "$1" | sed 's/.*/{"sku": "p&", "price": &}/' | paste -sd, -)"
