@@ -152,3 +152,107 @@ test "287 bottles under four bundles are priced" with scenarios {
       """,
   )
 }
+
+test "a deal that still gives the best price survives a tie" with scenarios {
+  sale = """
+    \{"order": [
+      \{"sku": "shirt", "price": 20.00, "quantity": 2},
+      \{"sku": "wool-socks", "price": 8.00, "quantity": 1},
+      \{"sku": "socks", "price": 5.00, "quantity": 1}],
+     "paid": 45.00,
+     "promotions": [
+      \{"type": "multi_buy", "name": "Any 3 for 2", "buy": 3, "pay_for": 2,
+        "skus": ["shirt", "wool-socks", "socks"]},
+      \{"type": "multi_buy", "name": "Socks 2 for 1", "buy": 2, "pay_for": 1,
+        "skus": ["wool-socks", "socks"]}]}
+    """
+  expect_statement(
+    sale,
+    "shirt",
+    """
+      Kept:
+        shirt       1 x  20.00  20.00
+        wool-socks  1 x   8.00   8.00
+        socks       1 x   5.00   5.00
+
+      Deals:         Outcome    Times  Saved at purchase  Saves now
+        Any 3 for 2  survived  1 -> 1               8.00       5.00
+
+      Paid                 45.00
+      Price of kept items  28.00
+      Total refund         17.00
+      Refunded earlier      0.00
+      REFUND NOW           17.00
+
+      Once it's settled, add this to the sale's "returns":
+        \{"items":[\{"sku":"shirt","quantity":1}],"refunded":17.00}
+
+      """,
+  )
+}
+
+test "a threshold discount that still gives the best price survives a tie" with scenarios {
+  sale = """
+    \{"order": [
+      \{"sku": "shirt", "price": 20.00, "quantity": 6}],
+     "paid": 108.00,
+     "promotions": [
+      \{"type": "amount_off", "name": "10 off over 50", "above": 50.00, "amount": 10.00},
+      \{"type": "percent_off", "name": "10% off over 75", "above": 75.00, "percent": 10.00}]}
+    """
+  expect_statement(
+    sale,
+    "shirt",
+    """
+      Kept:
+        shirt  5 x  20.00  100.00
+
+      Deals:             Outcome    Times  Saved at purchase  Saves now
+        10% off over 75  survived  1 -> 1              12.00      10.00
+
+      Paid                 108.00
+      Price of kept items   90.00
+      Total refund          18.00
+      Refunded earlier       0.00
+      REFUND NOW            18.00
+
+      Once it's settled, add this to the sale's "returns":
+        \{"items":[\{"sku":"shirt","quantity":1}],"refunded":18.00}
+
+      """,
+  )
+}
+
+test "a deal is new if it saves even a cent" with scenarios {
+  sale = """
+    \{"order": [
+      \{"sku": "shirt", "price": 20.00, "quantity": 3}],
+     "paid": 40.00,
+     "promotions": [
+      \{"type": "multi_buy", "name": "3 for 2", "skus": ["shirt"], "buy": 3, "pay_for": 2},
+      \{"type": "bundle", "name": "2 for 39.99", "price": 39.99, "parts": [
+        \{"skus": ["shirt"], "quantity": 2}]}]}
+    """
+  expect_statement(
+    sale,
+    "shirt",
+    """
+      Kept:
+        shirt  2 x  20.00  40.00
+
+      Deals:         Outcome   Times  Saved at purchase  Saves now
+        3 for 2      lost     1 -> 0              20.00       0.00
+        2 for 39.99  new      0 -> 1               0.00       0.01
+
+      Paid                 40.00
+      Price of kept items  39.99
+      Total refund          0.01
+      Refunded earlier      0.00
+      REFUND NOW            0.01
+
+      Once it's settled, add this to the sale's "returns":
+        \{"items":[\{"sku":"shirt","quantity":1}],"refunded":0.01}
+
+      """,
+  )
+}
