@@ -1,0 +1,43 @@
+import random
+import ./model
+import ./money { Money }
+import ./order { Item, Line }
+import ./pricing { Pricing }
+import ./promotions { Promotion }
+import ./sale { Sale }
+import ./samples { amount_off, any_of, bundle, line, multi_buy, percent_off }
+import ./settlement { settle }
+
+// With so few amounts, promotions often tie. The large discounts can also hide a difference between
+// deals, by rounding it away or by taking the price down to nothing.
+fn close_rival(edit rng: random.Rng, order: [Line]) -> Promotion {
+  count = rng.between(1, order.size)
+  skus = rng.sample(order, count).map(each => each.sku)
+  match rng.below(8) {
+    0..=2 => multi_buy(skus, rng.between(2, 3), pay_for: 1)
+    3..=5 => bundle(Money(5 * rng.between(1, 3)), [any_of(skus, rng.between(1, 3))])
+    6 => amount_off(Money(5 * rng.between(1, 4)), above: Money(10 * rng.between(0, 4)))
+    else => percent_off(if rng.chance(0.7) { 50 } else { 99.9 }, above: Money(10 * rng.below(5)))
+  }
+}
+
+fn positions(pricing: Pricing) -> List<Size> { pricing.applied.map(applied => applied.promotion) }
+
+test "without any deal that's shown as new, the kept items would cost more" (seed: u64) {
+  var rng = random.new(seed)
+  for _ in 0..20 {
+    order = List.filled_by(4, at => line("p{at}", Money(5 * rng.between(1, 2)), rng.between(1, 2)))
+    promotions = List.filled_by(rng.between(2, 6), _ => close_rival(edit rng, order))
+    returning = rng.sample(order, 2).map(each => Item { sku: each.sku })
+    settlement = settle(Sale { order, paid: 100, promotions }, returning)
+    cheapest = model.cheapest_price(settlement.kept, promotions)
+    expect settlement.pricing.total == cheapest
+
+    before = positions(settlement.at_purchase else panic("a small order can be priced"))
+    new = positions(settlement.pricing).filter(at => not before.has(at))
+    for doubted in new {
+      others = (before + new).filter(at => at != doubted).map(at => promotions[at])
+      expect model.cheapest_price(settlement.kept, others) > cheapest
+    }
+  }
+}
