@@ -1,10 +1,7 @@
 # Notes
 
 ## Open questions
-- **In a tie, should the deals from the purchase be the ones shown?** Today they needn't be. Buy
-  three shirts and a polo at 10.00 each, under "any 3 for 2" and "2 shirts for 10.00", and return the
-  polo. The second deal shows as "lost" and the first as "new", though every shirt is kept. The money
-  is right. The alternative is a search that breaks ties toward the purchase's deals.
+None.
 
 ## Rules that must always hold
 1. I get back, in total, what I paid minus the price of what I keep: never less than nothing, and
@@ -34,10 +31,13 @@
 - Earlier refunds that add up to less than zero are rejected, as a likely wrong sign. Ones that add
   up to more than the payment are accepted, and the excess is owed back.
 - If the kept items cost more than was paid, the customer owes back the earlier refunds and no more.
-- A promotion that didn't apply at purchase can apply to the kept items, and is shown as "new".
-- A promotion that saves nothing isn't shown as applied. If several combinations tie for cheapest,
-  one of them is shown, and it's the same one each time for the same sale and kept items. So in a
-  tie, one deal can show as "lost" and another as "new", at no cost to anyone. Of threshold discounts
-  that tie, it's the first in the file.
+- A promotion that didn't apply at purchase can apply to the kept items, and is shown as "new", but
+  only if they'd cost more with just the purchase's promotions and the other new ones that are shown.
+  That goes by the final price. It changes no money, and if the limit leaves it undecided, the
+  cheapest combination that was found is shown.
+- A promotion that saves nothing isn't shown as applied. If several combinations still tie, one of
+  them is shown, and it's the same one each time for the same sale and kept items. So when two of the
+  purchase's own deals tie, sets can move from one to the other. Of threshold discounts that still
+  tie, it's the first in the file.
 - "Saved at purchase" comes from repricing the whole order, and not from the till's receipt.
 - A table's columns aren't lined up if padding its skus or names would take more than 50 MB.

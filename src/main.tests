@@ -115,11 +115,11 @@ test "a percentage discount survives with a smaller saving" with scenarios {
 }
 
 // With the socks kept, 20% of 75.00 is exactly the other discount's 15.00.
-test "of two threshold discounts that tie, the first in the file is shown" with scenarios {
+test "of two threshold discounts that tie, the one from the purchase is shown" with scenarios {
   with_sale(second_visit.replace("200", "50"), () => {
     output = run_command("sale.json").stdout
-    expect output.contains("  15 off over 100   new       0 -> 1               0.00      15.00\n")
-    expect output.contains("  20% off over 50   lost      1 -> 0              20.00       0.00\n")
+    expect not output.contains("15 off over 100")
+    expect output.contains("  20% off over 50   survived  1 -> 1              20.00      15.00\n")
   })
 }
 

@@ -5,6 +5,7 @@ import ./money { Amount, Refund }
 import ./order { Item, Line, ReturnError, can_return, kept_lines, units_of }
 import ./pricing { Pricing, price }
 import ./sale { Sale, Visit, net_refund }
+import ./ties { favor_purchase, is_priced_under_some }
 
 pub type Settlement {
   pub readonly kept: List<Line>,
@@ -47,7 +48,9 @@ pub fn settle(sale: Sale, returning: [Item], limit: Int = max_steps) -> Settleme
   claim if succeeds {
     result.kept == kept_lines(sale.order, all_returned(sale, returning))
       and price(result.kept, sale.promotions, limit) returns cheapest
-      and result.pricing == cheapest
+      and result.pricing.total == cheapest.total
+      and (result.pricing == cheapest
+        or is_priced_under_some(result.pricing, result.kept, sale.promotions))
       and result.total_refund == max(sale.paid - result.pricing.total, 0)
   }
 
@@ -58,6 +61,19 @@ pub fn settle(sale: Sale, returning: [Item], limit: Int = max_steps) -> Settleme
     } else {
       result.at_purchase is none
     }
+  }
+
+  // Ties go to the purchase.
+  claim if succeeds
+      and result.at_purchase is some(whole)
+      and price(result.kept, sale.promotions, limit) returns cheapest {
+    result.pricing == favor_purchase(
+      cheapest,
+      whole,
+      result.kept,
+      sale.promotions,
+      limit_for_ties(limit, cheapest, whole),
+    )
   }
 
   // This visit makes up the difference from what has changed hands, in either direction.
@@ -80,8 +96,14 @@ pub fn settle(sale: Sale, returning: [Item], limit: Int = max_steps) -> Settleme
   }
 
   kept = kept_lines(sale.order, all_returned(sale, returning))
-  pricing = price(kept, sale.promotions, limit)
-  at_purchase = if kept == sale.order { pricing } else { price_of_order(sale, limit) }
+  cheapest = price(kept, sale.promotions, limit)
+  at_purchase = if kept == sale.order { cheapest } else { price_of_order(sale, limit) }
+  pricing = match at_purchase {
+    some(whole) =>
+      favor_purchase(cheapest, whole, kept, sale.promotions, limit_for_ties(limit, cheapest, whole))
+    none => cheapest
+  }
+
   total_refund: Amount = max(sale.paid - pricing.total, 0)
   refunded_earlier = net_refund(sale.returns) else panic("Visits has this as its rule")
   Settlement {
@@ -96,6 +118,12 @@ pub fn settle(sale: Sale, returning: [Item], limit: Int = max_steps) -> Settleme
 
 fn price_of_order(sale: Sale, limit: Int) -> Pricing? {
   price(sale.order, sale.promotions, limit) catch TooComplex(_) { none }
+}
+
+// Ties get what the two pricings left unused, so that a visit never takes more than twice the
+// limit.
+fn limit_for_ties(limit: Int, kept: Pricing, whole: Pricing) -> Int {
+  min(limit, 2 * limit - kept.steps - whole.steps)
 }
 
 spec fn is_all_back(order: [Line], returned: [Item]) -> Bool {

@@ -1,9 +1,7 @@
 import random
 import ./model
 import ./money { Money }
-import ./order { Item, Line }
-import ./pricing { Pricing }
-import ./promotions { Promotion }
+import ./order { Item }
 import ./sale { Sale }
 import ./samples { amount_off, any_of, bundle, line, multi_buy, percent_off }
 import ./settlement { settle }
@@ -40,4 +38,19 @@ test "without any deal that's shown as new, the kept items would cost more" (see
       expect model.cheapest_price(settlement.kept, others) > cheapest
     }
   }
+}
+
+test "of threshold discounts that tie and are both new, the first in the file is shown" {
+  promotions = [percent_off(10, above: 50), amount_off(10, above: 50), amount_off(30, above: 100)]
+  sale = Sale { order: [line("shirt", 20, 6)], paid: 90, promotions }
+  expect positions(settle(sale, [Item { sku: "shirt" }]).pricing) == [0]
+}
+
+test "a tie that the limit leaves undecided shows the cheapest that was found" {
+  promotions = [amount_off(10, above: 50), percent_off(10, above: 75)]
+  kept = [line("shirt", 20, 5)]
+  cheapest = price(kept, promotions)
+  whole = price([line("shirt", 20, 6)], promotions)
+  expect positions(favor_purchase(cheapest, whole, kept, promotions, limit: 1_000_000)) == [1]
+  expect favor_purchase(cheapest, whole, kept, promotions, limit: 0) == cheapest
 }
