@@ -42,6 +42,13 @@ def random_deals(order, count, most):
     return [deal() for _ in range(count)]
 
 
+def packing(order, count):
+    def five():
+        return [[line] for line in rng.sample(order, 5)]
+
+    return [bundle(rng.randint(3500, 3599) / 100, five()) for _ in range(count)]
+
+
 # Each shape is an order, and a function that gives its promotions.
 SHAPES = {
     "many products": (lambda: lines(38_000), lambda order: []),
@@ -102,17 +109,25 @@ SHAPES = {
         lambda: lines(40, 10),
         lambda order: [bundle(90, [order[:n] + order[n + 1 :] for n in range(12)])],
     ),
-    "packing": (
-        lambda: lines(60, price=10),
-        lambda order: [
-            bundle(rng.randint(3500, 3599) / 100, [[line] for line in rng.sample(order, 5)])
-            for _ in range(300)
-        ],
-    ),
+    "packing": (lambda: lines(60, price=10), lambda order: packing(order, 300)),
     "rival deals": (lambda: lines(50, 5), lambda order: random_deals(order, 60, 50)),
     "rival bulk deals": (lambda: lines(25, 500), lambda order: random_deals(order, 16, 25)),
     "a megabyte of rivals": (lambda: lines(2_000, 3), lambda order: random_deals(order, 2_500, 40)),
 }
+
+# The search keeps millions of lists with an entry for each rival deal, each part of a bundle or
+# each count of a line. These lengths are just past those where a list is given more memory.
+for n in [65, 103, 130, 172, 257]:
+    SHAPES[f"{n} rivals"] = (lambda: lines(120, 2, price=10), lambda order, n=n: packing(order, n))
+    SHAPES[f"{n} parts"] = (
+        lambda n=n: lines(2 * n, 1_000),
+        lambda order, n=n: [bundle(20 * n, [order[at::n] for at in range(n)]), multi_buy(order, 3, 1)],
+    )
+for n in [17, 43, 129, 513, 4_097]:
+    SHAPES[f"{n} counts"] = (
+        lambda n=n: lines(8_000, n - 1),
+        lambda order: [multi_buy(order, 5_000, 2_000)],
+    )
 
 
 # Returns the exit code, or none if the run had to be stopped, and its output, time and memory.
