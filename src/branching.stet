@@ -3,7 +3,7 @@
 // If the best solution has a fraction in it, that variable's range is split in two around the
 // fraction, and each half is solved in turn. A half is only dropped when its ceiling can't beat a
 // whole solution that's already known.
-import ./budget { Budget, halvings }
+import ./budget { Budget, allocated, halvings }
 import ./simplex { Range, Split, Tableau, Variable }
 
 // Some ranges still to be tried, and the most that they could gain.
@@ -11,7 +11,7 @@ data Branch { ranges: List<Range>, ceiling: i128, depth: Int }
 
 // Each variable's value. Setting them all to zero has to be a solution.
 pub fn best_whole_values(variables: [Variable], edit budget: Budget) -> List<Int> {
-  branch_bytes = 80 + 16 * variables.size
+  branch_bytes = 80 + allocated(16 * variables.size)
   var tableau = Tableau(in_lowest_terms(variables), edit budget), queue = Heap<Branch>()
   var best = List.filled(variables.size, 0), best_gain = i128(0)
   whole = variables.map(variable => variable.range)

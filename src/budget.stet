@@ -34,6 +34,12 @@ pub fn Budget.release(edit self, bytes: Int) { @bytes -= bytes }
 
 pub fn Budget.release_all(edit self) { @bytes = 0 }
 
+// The memory for a list whose items take this many bytes. The allocator rounds a short one up, by
+// as much as a half.
+pub fn allocated(bytes: Int) -> Int {
+  if bytes <= 2048 { min(bytes * 3 / 2, 2048) } else { bytes }
+}
+
 // About how many times a count can be halved, for the cost of a sort, a heap or a binary search.
 pub fn halvings(count: Int) -> Int { 64 - Int(u64(count).leading_zeros()) }
 

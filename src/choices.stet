@@ -7,7 +7,7 @@
 // A deal with one part has few nodes, so they're all laid out at the start. With several parts,
 // each can be ahead of the others by any amount, and the nodes multiply. So those are only laid out
 // as the search reaches them, and supply.stet says what lies ahead of one.
-import ./budget { Budget, halvings }
+import ./budget { Budget, allocated, halvings }
 import ./contenders { Contender }
 import ./deals { free_units }
 import ./money { Amount }
@@ -39,7 +39,7 @@ data Place { slot: Size, held: List<Int> }
 
 // The basket has to be large enough for a set.
 pub fn choice_graph(deal: Contender, basket: [Line], edit budget: Budget) -> ChoiceGraph {
-  budget.hold(deal.lines().size * (100 + 8 * deal.parts.size))
+  budget.hold(deal.lines().size * (100 + allocated(8 * deal.parts.size)))
   slots = slots_of(deal, basket)
   var graph = ChoiceGraph { deal, line_count: basket.size, slots, nodes: [], places: Map() }
   var next = graph.node_at(Place { slot: 0, held: List.filled(deal.parts.size, 0) })
@@ -79,7 +79,8 @@ pub fn ChoiceGraph.open(edit self, at: Size, edit budget: Budget) {
   slot = @slots.get(place.slot) else return
   counts = possible_counts(@deal, slot.part, slot.units, place.held, slot.to_come)
   budget.spend((counts.size + 1) * (20 + 6 * halvings(@nodes.size) + 12 * place.held.size))
-  budget.hold(counts.size * 36)
+  budget.hold(allocated(32 * counts.size))
+  @nodes[at].choices.reserve(counts.size)
   for count in counts {
     var held = copy place.held
     held[slot.part] += count
@@ -87,7 +88,7 @@ pub fn ChoiceGraph.open(edit self, at: Size, edit budget: Budget) {
     saved = saving(@deal, slot.price, place.held[slot.part], count, finished)
     known_nodes = @nodes.size
     next = @node_at(Place { slot: place.slot + 1, held })
-    if next == known_nodes { budget.hold(170 + 8 * place.held.size) }
+    if next == known_nodes { budget.hold(170 + allocated(8 * place.held.size)) }
     @nodes[at].choices.push(Choice { count, saving: saved, next })
   }
 }

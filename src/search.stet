@@ -6,7 +6,7 @@
 // regret too. Whatever the tolls are, a plan's saving and its regret then add up to the same
 // ceiling (see tolls.stet). So the plan with the least regret saves the most, and since no regret
 // is negative, Dijkstra's algorithm finds it.
-import ./budget { Budget, halvings }
+import ./budget { Budget, allocated, halvings }
 import ./choices { ChoiceGraph, choice_graph }
 import ./deals { Pick }
 import ./groups { Group }
@@ -33,7 +33,7 @@ fn search(
   tolls: [Size],
   edit budget: Budget,
 ) -> List<Pick> {
-  state_bytes = 130 + 8 * rivals.size
+  state_bytes = 130 + allocated(8 * rivals.size)
   var best_ahead = List.filled(rivals.size, List<i128>())
   start = List.filled(rivals.size, Size(0))
   var settled = Map<State, Step?>(), queue = Heap<Candidate>()

@@ -6,7 +6,7 @@
 //
 // Rows are whole numbers over a denominator, so nothing is rounded. If those grow too large, the
 // program counts as too complex.
-import ./budget { Budget, TooComplex }
+import ./budget { Budget, TooComplex, allocated }
 
 pub data Range { low: Int, high: Int }
 pub data Term { variable: Size, factor: Int }
@@ -39,7 +39,7 @@ pub type Tableau { columns: List<Column>, rows: List<Row>, row_variables: List<S
 
 pub fn Tableau.new(variables: [Variable], edit budget: Budget) -> Tableau {
   free = List.filled_by(variables.size, at => Size(at)).filter(at => variables[at].terms.is_empty())
-  budget.hold(8 * free.size * (variables.size - free.size))
+  budget.hold(allocated(8 * free.size) * (variables.size - free.size))
   var rows = List<Row>(), row_variables = List<Size>()
   for at, variable in variables {
     if variable.terms.is_empty() { continue }
