@@ -176,3 +176,46 @@ test "any bulk order under three or four deals is priced well within the limit" 
   expect price(order, deals, limit).total
     <= price(rest, deals, limit).total + PriceList(few, deals).cheapest_price(few)
 }
+
+// Each deal takes a quarter off, so very many plans nearly tie at each price. The expected prices
+// came from a separate program, which tries every deal for each unit in turn.
+test "a bulk order under multi-buys that give the same share off is priced" {
+  order = [
+    line("a", 19.99, 888),
+    line("b", 14.99, 443),
+    line("c", 19.99, 555),
+    line("d", 4.99, 994),
+    line("e", 14.99, 871),
+    line("f", 14.99, 140),
+    line("g", 14.99, 446),
+  ]
+
+  deals = [
+    multi_buy(skus_of(order), 20, pay_for: 15),
+    multi_buy(skus_of(order), 16, pay_for: 12),
+    multi_buy(["b", "c", "d", "e", "f"], 16, pay_for: 12),
+  ]
+
+  expect price(order, deals, max_steps / 10).total == 46_727.47
+}
+
+test "a bulk order is priced when such multi-buys list different products" {
+  order = [
+    line("a", 19.99, 895),
+    line("b", 19.99, 379),
+    line("c", 4.99, 827),
+    line("d", 14.99, 952),
+    line("e", 19.99, 142),
+    line("f", 14.99, 954),
+    line("g", 14.99, 385),
+  ]
+
+  deals = [
+    multi_buy(["a", "b", "d", "e", "f"], 28, pay_for: 21),
+    multi_buy(skus_of(order), 12, pay_for: 9),
+    multi_buy(["a", "e", "g"], 8, pay_for: 6),
+    multi_buy(["b", "c", "g"], 20, pay_for: 15),
+  ]
+
+  expect price(order, deals, max_steps / 10).total == 50_090.99
+}
