@@ -20,10 +20,15 @@ const max_summed_deals = 6
 // The variable that holds how many units of a line go to one part of a deal.
 data Take { variable: Size, deal: Size, part: Size, line: Size }
 
-// The variable that holds a deal's number of sets, and the units in each.
-data Sets { variable: Size, size: Int }
+// The variable that holds how many sets a deal forms from its units of `cents` or more, and the
+// units in each set.
+data Sets { variable: Size, size: Int, cents: i128 }
 
-type Program { variables: List<Variable> = [], takes: List<Take> = [], sets: List<Sets> = [] }
+type Program {
+  variables: List<Variable> = [],
+  takes: List<Take> = [],
+  sets: List<List<Sets>> = [],  // for each deal, from the dearest price down
+}
 
 pub fn solved_plan(group: Group, edit budget: Budget) -> List<Pick> {
   if group.source_count() > max_sources { fail TooComplex {} }
@@ -34,7 +39,7 @@ pub fn solved_plan(group: Group, edit budget: Budget) -> List<Pick> {
     program.add_sum(terms, line.quantity)
   }
 
-  if program.sets.size <= max_summed_deals { program.add_sums_of_sets() }
+  if program.sets.size <= max_summed_deals { program.add_sums_of_sets(group.basket) }
   values = best_whole_values(program.variables, edit budget)
   program.takes.filter(each => values[each.variable] > 0).map(each => Pick {
     deal: each.deal,
@@ -54,7 +59,8 @@ fn Program.add_deal(edit self, deal: Contender, basket: [Line]) {
   }
 
   sets = @add_free(most_sets, least_saving, priority: 2)
-  @sets.push(Sets { variable: sets, size: deal.parts.sum(part => Int(part.quantity)) })
+  size = deal.parts.sum(part => Int(part.quantity))
+  var by_price = List<Sets>()
   for at, part in deal.parts {
     var taken = List<Term>()
     for position, source in part.sources {
@@ -66,7 +72,8 @@ fn Program.add_deal(edit self, deal: Contender, basket: [Line]) {
       if deal.charge is :dearest(pay_for) and part.sources.get(position + 1) is some(next) {
         drop = cents - basket[next.line].price.units
         if drop > 0 {
-          @add_free_units(taken, part.quantity, pay_for, most_sets, drop)
+          so_far = @add_free_units(taken, part.quantity, pay_for, most_sets, drop)
+          by_price.push(Sets { variable: so_far, size, cents })
         }
       }
     }
@@ -74,13 +81,17 @@ fn Program.add_deal(edit self, deal: Contender, basket: [Line]) {
     taken.push(Term { variable: sets, factor: -part.quantity })
     @add_sum(taken, 0)
   }
+
+  lowest = deal.parts.map(part => lowest_cents(part, basket)).min() else panic("a deal has a part")
+  by_price.push(Sets { variable: sets, size, cents: lowest })
+  @sets.push(by_price)
 }
 
 // A multi-buy's sets are formed from the dearest unit down. So wherever the price drops from one of
 // its lines to the next, each free unit among those taken so far is worth that drop more.
 //
 // Those are the free units of the `sets` that have reached theirs, less any that the last of them
-// is `short` of.
+// is `short` of. This returns the variable for those sets.
 fn Program.add_free_units(
   edit self,
   taken: [Term],
@@ -88,7 +99,7 @@ fn Program.add_free_units(
   pay_for: Quantity,
   most_sets: Int,
   drop: i128,
-) {
+) -> Size {
   free_in_set = buy - pay_for
   sets = @add_free(most_sets, drop * free_in_set, priority: 1)
   var left_over = copy taken
@@ -99,25 +110,41 @@ fn Program.add_free_units(
   }
 
   @add_sum(left_over, buy - 1)
+  sets
 }
 
 // When deals save the same, a split on one's sets only moves a fraction of a set to another, and
 // would be repeated hundreds of times. A split on the units that they take together settles it at
 // once. These sums rule nothing out, and are only there to be split on.
-fn Program.add_sums_of_sets(edit self) {
-  for subset in 1..1 << @sets.size {
-    var members = List<Sets>(), common = 0
-    for at, sets in @sets {
-      if ((subset >> at) & 1) == 0 { continue }
-      members.push(sets)
-      common = common.gcd(sets.size)
+//
+// Multi-buys tie in the same way at each price, so each price has its own sums.
+fn Program.add_sums_of_sets(edit self, basket: [Line]) {
+  var sums = Set<List<Term>>()
+  for line in reverse basket {
+    rivals = @sets.filter_map(deal => deal.last_where(sets => sets.cents >= line.price.units))
+    for subset in 1..1 << rivals.size {
+      if sum_of_sets(rivals, subset) is some(terms) { sums.add(terms) }
     }
-
-    if members.size == 1 or common == 1 { continue }
-    terms = members.map(sets => Term { variable: sets.variable, factor: sets.size / common })
-    most = terms.sum(term => term.factor * @variables[term.variable].range.high)
-    @add_sum(terms, most, priority: 2 + members.size)
   }
+
+  for terms in sums {
+    most = terms.sum(term => term.factor * @variables[term.variable].range.high)
+    @add_sum(terms, most, priority: 2 + terms.size)
+  }
+}
+
+// The units in the sets of the rivals whose bits are in `subset`, divided by the factor that their
+// sizes share. It's none if there's just one of them, or no such factor.
+fn sum_of_sets(rivals: [Sets], subset: Int) -> List<Term>? {
+  var members = List<Sets>(), common = 0
+  for at, sets in rivals {
+    if ((subset >> at) & 1) == 0 { continue }
+    members.push(sets)
+    common = common.gcd(sets.size)
+  }
+
+  if members.size == 1 or common == 1 { return none }
+  members.map(sets => Term { variable: sets.variable, factor: sets.size / common })
 }
 
 fn Program.add_free(edit self, most: Int, gain: i128, priority: Int = 0) -> Size {
