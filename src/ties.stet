@@ -62,11 +62,23 @@ pub spec fn is_priced_under_some(pricing: Pricing, kept: [Line], promotions: [Pr
 
 // The positions of the promotions that applied.
 fn used_in(pricing: Pricing) -> Set<Size> {
+  claim every at: Size {
+    result.has(at) == pricing.applied.any(applied => applied.promotion == at)
+  }
+
   Set.of(pricing.applied.map(applied => applied.promotion))
 }
 
 // A discount of nothing stands in for each of the others, so that these keep their positions.
 fn only(promotions: [Promotion], offered: Set<Size>) -> List<Promotion> {
+  claim result.size == promotions.size and every at, promotion in promotions {
+    if offered.has(at) {
+      result[at] == promotion
+    } else {
+      result[at] is :amount_off(stand_in) and stand_in.amount == 0
+    }
+  }
+
   List.filled_by(promotions.size, at => {
     if offered.has(at) {
       promotions[at]
