@@ -33,8 +33,15 @@ In the last one, a scarf was refunded on an earlier visit, and the socks now bre
 
 The command is `refund SALE [ITEM...]`. SALE is a file, or `-` for standard input, and each ITEM is
 `SKU` or `SKU=QUANTITY`. With no items, it shows where the sale stands. It never changes the file, so
-a customer can ask before deciding. It exits with 0 for a statement, 1 for a return of something that
-the customer doesn't hold, 2 for a mistake in the command or the file, and 3 if output was lost.
+a customer can ask before deciding.
+
+| Exit code | Meaning |
+|-|-|
+| 0 | The statement was printed |
+| 1 | This visit has something that the customer doesn't hold |
+| 2 | There's a mistake in the command or the file, such as earlier returns that are impossible by themselves |
+| 3 | Output was lost |
+| 4 | The kept items are too complex to price, so there's no statement |
 
 ## The sale file
 
@@ -64,28 +71,38 @@ decimal places, and amounts and the order's total go up to a trillion.
 - Then the best single threshold discount comes off what's left. Spending is measured by the shelf
   prices of the kept items.
 - A percentage is rounded once, on the whole basket, and the fraction of a cent goes to the customer.
+- Ties favor the purchase. If the promotions that applied then are enough to reach the cheapest price,
+  only those are shown. One is "new" only if the kept items would otherwise cost more.
 
-## Orders that are too slow
+## The limit
 
-The search is exact, and has no limit on time or memory. The problem is NP-hard, and **a small order
-can be enough** for it to take minutes, or to use all of the machine's memory. What costs most is a
-bundle whose parts share most of their products but not all, or many deals that save the same on the
-same products. Every visit prices the whole order too, so a slow order stays slow however much of it
-comes back.
+Finding the cheapest price is NP-hard, so there's a limit on the work. **Pricing one basket may take
+6.3 billion steps and hold 1.6 GB.** A step is about a nanosecond. A visit prices the kept items and
+the whole order, and settles ties with the steps that those leave. So with a file of up to 1 MB, a run
+ends within about 20 seconds and 2 GB. The program counts steps and bytes itself, so the same sale and
+items get the same result on any machine.
 
-These were measured by hand. A run was stopped at 10 seconds.
+The limit never leads to a guess:
+
+- If the kept items can't be priced, there's no statement, and the exit code is 4.
+- If only the whole order can't be priced, the visit is settled. The table lists the deals that apply
+  now, with `?` for what isn't known about the purchase, and a note says why.
+- If a tie can't be decided, the cheapest combination that was found is shown. The money is the same.
+- Returning everything always works.
+
+Large quantities cost little. What costs most is many deals that overlap on many products. These
+visits were measured by hand:
 
 | Order | Deals | Result |
 |-|-|-|
-| 4 products, a million of each | One multi-buy | 2 s and 0.7 GB |
-| The same | One bundle of two parts, with two products each | 4 s and 0.9 GB |
-| 100 products, 3 of each | One bundle of six parts that share no product | Under 0.1 s |
-| 12 products, 2 of each | One bundle of four parts, which each leave out a different product | Under 0.1 s, but stopped at 10 of each |
-| 25 units of 13 products at one price | Any 2, any 4 and so on up to 20, all at 20% off | 8 s and 0.8 GB |
-| 1 product, 100,001 units | 3 for 2, and 6 for 4 | 0.3 s |
-| 4 products, 2,001 of each | 10 for 9, 100 for 80, and 1,000 for 700 | Stopped |
-| 4 products, up to 500 of each | 3 random overlapping deals | 18 of 20 orders under 1 s, and the slowest 2 s |
-| 50 products, up to 3 of each | 20 random deals, with up to 50 products in a part | 18 of 20 orders under 1 s, and the slowest 5 s |
+| 4 products, a million of each | One multi-buy, or one bundle of two parts | Under 0.1 s |
+| 3,000 products, 1 of each | One multi-buy | Under 0.1 s |
+| 3 to 8 products, up to 999 of each | 3 or 4 random overlapping deals | All 4,000 orders priced, 99% in 0.2 s, and the slowest in 0.6 s |
+| The same | The same, with sets of up to about 100 units | All 2,000 priced, and the slowest in 2.3 s |
+| 3 to 7 products at a few prices, hundreds of each | 3 or 4 deals that nearly all take a quarter off, such as 20 for 15, 16 for 12 and 12 for 9 | 99% in 0.1 s, but **3 of 16,000 were too complex** |
+| 9 to 40 products, up to 500 of each | 2 to 6 random overlapping deals | 8 of 400 were too complex |
+| 50 products, up to 3 of each | 20 random deals, with up to 50 products in a part | Half in 0.3 s, but 18 of 100 were too complex |
+| 90 products, 1 of each | 400 bundles of five of them | Too complex |
 
 ## What's proved, and what's only tested
 
@@ -97,10 +114,13 @@ isn't proved.
   or above the payment.
 - This visit's refund, or the money owed back, brings the earlier refunds to exactly that total.
   Once the visit is recorded, nothing more is due.
-- Returning everything gives back every cent.
+- Returning everything gives back every cent, however hard the order is to price.
 - The same returns end at the same total, in any order and over any number of visits.
-- Once the file and the items have been read, a return is refused exactly when, counting earlier
-  visits, it has an item that wasn't bought or more of one than was bought.
+- A file is only accepted if its earlier returns are possible by themselves.
+- Once the file and the items have been read, a return is refused as not held exactly when, counting
+  earlier visits, it has an item that wasn't bought or more of one than was bought.
+- Any other visit is settled unless the search gives up on the kept items. The whole order and the
+  ties never stop it.
 
 *The price*
 - It's the shelf price, less just what the units that the search gave to each deal earn under that
@@ -111,15 +131,18 @@ isn't proved.
 - A threshold discount needs spending above its threshold. An amount off is then taken in full, or
   as far as zero, and a percentage is rounded in the customer's favor by less than a cent.
 - Saving more by deals never raises the price after a threshold discount.
+- Favoring the purchase changes no money. If the search reaches the same price with just the
+  purchase's promotions, within the steps that are left, no other is shown.
 
 *The statement*
 - What's printed is one statement, for the sale that was read and the items that were typed. A
-  refused return prints none.
+  return that's refused, or too complex to price, prints none.
 - An item that's typed as one of the order's skus is never taken for another product.
 - Its five totals are the settlement's. It says "CUSTOMER OWES BACK" exactly when the earlier refunds
   come to more than the total, and gives the difference.
 - Each promotion that applied at purchase or applies now has one row, with its times, its savings
-  and the outcome that follows from those times.
+  and the outcome that follows from those times. If the whole order can't be priced, each one that
+  applies now has a row, with `?` for the outcome and the purchase.
 - The entry to add is there whenever items or money change hands, and reads back as just those.
 
 **Checked on every run:** each deal gets only whole sets of its own products, and no unit is used
@@ -129,9 +152,17 @@ twice. The check is proved to test exactly that, and the program panics if the s
 - **That the price is the cheapest.** The proofs stop at the search, so one that missed a deal would
   pass them. It's compared with two slow pricers that share no code with it, on random orders: up to
   nine units by brute force, 500 units of one product, 40 each of two, 8 each of four, 2 each of
-  eight, and 50 products in ten groups that share no deal. Larger random orders are tested, for speed
-  too, only under a single bundle, or as one product under several deals. Beyond that there are just
-  the fixed cases in test/large.sh and src/speed.tests.
+  eight, and 50 products in ten groups that share no deal. The method for bulk orders is also compared
+  with them by itself, on up to 100 each of two products, 20 each of three and 3 each of six. Larger
+  random orders have their exact price tested only under a single bundle, or as one product under
+  several deals. Random bulk orders are tested to need under a tenth of the limit, and to cost no more
+  than they would in two lots. Beyond that there are just the fixed cases in test/large.sh,
+  src/cases.tests and src/speed.tests.
+- **That a run ends within about 20 seconds and 2 GB.** [slow/limits.py](slow/limits.py) runs sales of
+  up to 1 MB that are costly in many ways. It takes some minutes, so run it by hand after a change to
+  the search.
+- That each of several "new" deals is needed for the price, which is compared with the brute-force
+  pricer on random sales that are full of ties.
 - Reading the file and the command line, the exit codes, the list of kept items, the notes, the
   promotions' names, and the deals' headings and layout. Random sales go through the command a visit
   at a time, and each statement is read back and compared with the brute-force pricer.
