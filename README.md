@@ -80,7 +80,8 @@ Finding the cheapest price is NP-hard, so there's a limit on the work. **Pricing
 6.3 billion steps and hold 1.6 GB.** A step is about a nanosecond. A visit prices the kept items and
 the whole order, and settles ties with the steps that those leave. So with a file of up to 1 MB, a run
 ends within about 20 seconds and 2 GB. The program counts steps and bytes itself, so the same sale and
-items get the same result on any machine.
+items get the same result on any machine. The time leaves out any wait for memory: a virtual machine
+that's slow to supply it has added 20 seconds to a hard order.
 
 The limit never leads to a guess:
 
