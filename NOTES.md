@@ -1,20 +1,26 @@
 # Notes
 
 ## Open questions
-None.
+- Should a multi-buy that leaves some units of one price out of its sets take the ones with the
+  higher tax rates? Today it doesn't look at rates. Which units it takes is counted as part of the
+  combination, and "higher rates are free first" is applied only to the units in its sets.
 
 ## Rules that must always hold
-1. I get back, in total, what I paid minus the price of what I keep: never less than nothing, and
-   never more than I paid.
+1. I get back, in total, what I paid minus the price of what I keep, with its tax: never less than
+   nothing, and never more than I paid.
 2. If I return everything, I get back every cent, however hard the order is to price.
-3. The same returns end at the same total, in any order and over any number of visits.
+3. The same returns end at the same total and the same tax, in any order and over any number of
+   visits.
 4. If earlier refunds were too generous, I owe back exactly the difference.
-5. What I keep is charged at the cheapest price that the original promotions allow. A limit never
-   gives me a guess.
+5. What I keep is charged at the cheapest price before tax that the original promotions allow. A
+   limit never gives me a guess.
 6. No item counts toward two deals, and a deal only counts when all of its items are kept.
 7. Nobody can return an item that they didn't buy, or return it twice.
 8. A run on a file of up to 1 MB ends within about 20 seconds and 2 GB, and the same sale and items
-   get the same result on any machine.
+   get the same result on any machine. That holds with any number of tax rates, and tax never makes
+   a basket too complex.
+9. The taxable amounts add up to exactly the kept items' price before tax, and none is negative.
+10. In total I never get back more tax than I paid, and I get all of it if I return everything.
 
 ## Other rules
 - Spending toward a threshold is the shelf price of the kept items, before deals, and has to be
@@ -30,11 +36,16 @@ None.
   That exits with 2, whatever is coming back now, and names "returns" and the sku.
 - Earlier refunds that add up to less than zero are rejected, as a likely wrong sign. Ones that add
   up to more than the payment are accepted, and the excess is owed back.
+- Earlier `tax` amounts that add up to more than `tax_paid` are accepted too, and the excess is owed
+  back. Like the refunds, they can't add up to more than a trillion. A visit's `tax` isn't compared
+  with its `refunded`.
+- A `tax_rate` or a `tax` of 0 counts as given, so it needs `tax_paid`. No tax field can be null.
+- A kept item that costs nothing still gives its rate a row in the tax table.
 - If the kept items cost more than was paid, the customer owes back the earlier refunds and no more.
 - A promotion that didn't apply at purchase can apply to the kept items, and is shown as "new", but
   only if they'd cost more with just the purchase's promotions and the other new ones that are shown.
-  That goes by the final price. It changes no money, and if the limit leaves it undecided, the
-  cheapest combination that was found is shown.
+  That goes by the final price before tax, which it never changes. If the limit leaves it undecided,
+  the cheapest combination that was found is shown.
 - A promotion that saves nothing isn't shown as applied. If several combinations still tie, one of
   them is shown, and it's the same one each time for the same sale and kept items. So when two of the
   purchase's own deals tie, sets can move from one to the other. Of threshold discounts that still
