@@ -207,6 +207,53 @@ test "a mistake in the sale file exits with 2, and says where it is" with scenar
   })
 }
 
+// An order of one lamp with this tax rate, and a payment for it.
+fn lamp_at(rate: Str) -> Text {
+  "\"order\": [\{\"sku\": \"lamp\", \"price\": 50, \"tax_rate\": {rate}}], \"paid\": 54"
+}
+
+test "tax fields that don't go together exit with 2, and are named" with scenarios {
+  with_sale(plain_sale, () => {
+    expect_rejected(lamp_at(each("8", "0")), `"tax_paid" is needed, since a line has a "tax_rate"`)
+    expect_rejected(
+      `"order": [], "paid": 0, "returns": [{"items": [], "refunded": 0, "tax": 0}]`,
+      `"tax_paid" is needed, since an earlier visit has "tax"`,
+    )
+    expect_rejected(
+      `"order": [{"sku": "lamp", "price": 50}], "paid": 50, "tax_paid": 0`,
+      `"tax_paid" needs a line that has a "tax_rate"`,
+    )
+  })
+}
+
+test "a tax figure that's out of range exits with 2, and is named" with scenarios {
+  with_sale(plain_sale, () => {
+    expect_rejected(lamp_at(each("-0.001", "100.001")), `"order[0].tax_rate": must be 0 to 100`)
+    expect_rejected(
+      lamp_at("8.8751"),
+      `"order[0].tax_rate": must have at most 3 digits after the point`,
+    )
+    expect_rejected(lamp_at("8") + `, "tax_paid": -0.01`, `"tax_paid": must be 0 to 1000000000000`)
+    expect_rejected(lamp_at("8") + `, "tax_paid": 54.01`, `"tax_paid" can't be more than "paid"`)
+    expect_rejected(
+      lamp_at("8") + `, "tax_paid": 4, "returns": [{"items": [], "refunded": 1, "tax": -0.01}]`,
+      `"returns": must have "tax" amounts that add up to between 0 and a trillion`,
+    )
+  })
+}
+
+// If it were read as no tax, a till that failed to fill one in would go unnoticed.
+test "a tax field can't be null" with scenarios {
+  with_sale(plain_sale, () => {
+    expect_rejected(lamp_at("null"), `"order[0].tax_rate": is null`)
+    expect_rejected(`"order": [], "paid": 0, "tax_paid": null`, `"tax_paid": is null`)
+    expect_rejected(
+      lamp_at("8") + `, "tax_paid": 4, "returns": [{"items": [], "refunded": 1, "tax": null}]`,
+      `"returns[0].tax": is null`,
+    )
+  })
+}
+
 test "the printed entry, once it's added to the file, leaves nothing to settle" with scenarios {
   with_sale(second_visit, () => {
     entry = run_command("sale.json socks").stdout.lines().last() else panic("there's a statement")

@@ -1,4 +1,5 @@
 // What was bought, and what's left of it after returns.
+import json { Json }
 import ./money { Amount, Money, max_amount }
 
 pub const max_quantity = 1_000_000
@@ -10,8 +11,14 @@ pub type Sku = Text
 pub type Count = Int where 0 <= it <= max_quantity
 pub type Quantity = Int where 1 <= it <= max_quantity
 
-// Some units of one product, each at the shelf price.
-pub data Line { sku: Sku, price: Amount, quantity: Count = 1 }
+// Sales tax, as a percentage.
+pub type Thousandths = Decimal(3)
+pub type Rate = Thousandths where 0 <= it <= 100
+
+// Some units of one product, each at the shelf price, which leaves tax out.
+pub data Line { sku: Sku, price: Amount, quantity: Count = 1, tax_rate: Rate? = none }
+
+pub Line is Json { null_is_none = false }
 
 // Some units of one product that came back.
 pub data Item { sku: Sku, quantity: Quantity = 1 }
@@ -56,6 +63,7 @@ pub fn kept_lines(order: [Line], returned: [Item]) -> List<Line> {
     result.size == order.size and every at, line in order {
       result[at].sku == line.sku
         and result[at].price == line.price
+        and result[at].tax_rate == line.tax_rate
         and result[at].quantity == line.quantity - units_of(returned, line.sku)
     }
   }
