@@ -20,6 +20,8 @@ pub data Line { sku: Sku, price: Amount, quantity: Count = 1, tax_rate: Rate? = 
 
 pub Line is Json { null_is_none = false }
 
+pub fn Line.rate(self) -> Rate { @tax_rate else 0 }
+
 // Some units of one product that came back.
 pub data Item { sku: Sku, quantity: Quantity = 1 }
 

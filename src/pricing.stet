@@ -15,8 +15,10 @@ import ./rules {
 
 pub data Pricing {
   shelf: Amount,
-  plan: List<Pick>,  // the units that went to each deal, with lines counted from the dearest
-  subtotal: Amount,  // after deals
+  lines: List<Line>,  // the basket, from the dearest down
+  deals: List<Deal>,  // the ones that were on offer
+  plan: List<Pick>,   // the units of those lines that went to each of those deals
+  subtotal: Amount,   // after deals
   applied: List<Applied>,
   total: Amount,
   steps: Int,  // the work that it took
@@ -100,7 +102,7 @@ pub fn price(basket: [Line], promotions: [Promotion], limit: Int = max_steps) ->
     applied.push(discount)
   }
 
-  Pricing { shelf, plan, subtotal, applied, total, steps }
+  Pricing { shelf, lines, deals, plan, subtotal, applied, total, steps }
 }
 
 spec fn is_earned_deal(applied: Applied, plan: [Pick], lines: [Line], deals: [Deal]) -> Bool {

@@ -1,12 +1,16 @@
 // Short ways to write lines and promotions in tests.
 import ./money { Amount }
-import ./order { Count, Line, Quantity, Sku }
+import ./order { Count, Line, Quantity, Rate, Sku }
 import ./promotions {
   AmountOff, Bundle, MultiBuy, Part, Parts, Percent, PercentOff, Promotion, Skus,
 }
 
 pub fn line(take sku: Sku, price: Amount, quantity: Count = 1) -> Line {
   Line { sku, price, quantity }
+}
+
+pub fn taxed(tax_rate: Rate, take sku: Sku, price: Amount, quantity: Count = 1) -> Line {
+  Line { sku, price, quantity, tax_rate }
 }
 
 pub fn multi_buy(take skus: Skus, buy: Quantity, pay_for: Quantity) -> Promotion {
