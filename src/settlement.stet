@@ -1,10 +1,11 @@
 // Settles a visit. The total refund is worked out afresh from what's kept, and never from earlier
 // refunds, which is why the order of the returns can't matter.
 import ./budget { TooComplex, max_steps }
-import ./money { Amount, Refund }
+import ./money { Amount, Money, Refund }
 import ./order { Item, Line, ReturnError, can_return, kept_lines, units_of }
 import ./pricing { Pricing, price }
-import ./sale { Sale, Visit, net_refund }
+import ./sale { Sale, Visit, net_refund, net_tax }
+import ./tax { Levy, levies_on, total_tax }
 import ./ties { favor_purchase, is_priced_under_some }
 
 pub type Settlement {
@@ -14,10 +15,27 @@ pub type Settlement {
   pub readonly total_refund: Amount,   // over all visits, including this one
   pub readonly refunded_earlier: Amount,
   pub readonly refund_now: Refund,  // negative if the customer owes money back
+  pub readonly tax: TaxPart?,       // if the sale is taxed
 }
   claim @refunded_earlier + @refund_now == @total_refund
   claim @pricing.lists_each_once()
   claim if @at_purchase is some(whole) { whole.lists_each_once() }
+
+// The part of each of a settlement's figures that's tax. The pricings are before tax.
+pub type TaxPart {
+  pub readonly paid: Amount,
+  pub readonly levies: List<Levy>,   // on what's kept
+  pub readonly at_purchase: Money?,  // on the whole order, unless that's too complex to price
+  pub readonly total_refund: Amount,
+  pub readonly refunded_earlier: Amount,
+  pub readonly refund_now: Refund,  // It can go the other way from the whole refund.
+}
+  claim @refunded_earlier + @refund_now == @total_refund
+
+// The price of what's kept, with any tax.
+pub fn Settlement.kept_price(self) -> Money {
+  @pricing.total + (@tax.map(tax => total_tax(tax.levies)) else 0)
+}
 
 // All that has come back, on earlier visits and on this one.
 fn all_returned(sale: Sale, returning: [Item]) -> List<Item> {
@@ -51,7 +69,21 @@ pub fn settle(sale: Sale, returning: [Item], limit: Int = max_steps) -> Settleme
       and result.pricing.total == cheapest.total
       and (result.pricing == cheapest
         or is_priced_under_some(result.pricing, result.kept, sale.promotions))
-      and result.total_refund == max(sale.paid - result.pricing.total, 0)
+      and result.total_refund == max(sale.paid - result.kept_price(), 0)
+  }
+
+  // Its tax part is the tax that was paid less the tax on what's kept, as far as the refund goes.
+  claim if succeeds {
+    if sale.tax_paid is some(tax_paid) {
+      result.tax is some(tax)
+        and tax.paid == tax_paid
+        and tax.levies == levies_on(result.pricing)
+        and result.kept_price() == result.pricing.total + total_tax(tax.levies)
+        and tax.total_refund == min(max(tax_paid - total_tax(tax.levies), 0), result.total_refund)
+        and tax.refunded_earlier == sale.returns.sum(visit => visit.tax else 0)
+    } else {
+      result.tax is none and result.kept_price() == result.pricing.total
+    }
   }
 
   // The deals are compared with those of the whole order, under the same promotions.
@@ -95,6 +127,15 @@ pub fn settle(sale: Sale, returning: [Item], limit: Int = max_steps) -> Settleme
     succeeds and sale.returns.sum(visit => visit.refunded) + result.refund_now == sale.paid
   }
 
+  // Nobody ends up with more tax back than they paid, and a full return gives back all of it.
+  claim if succeeds and sale.tax_paid is some(tax_paid) {
+    result.tax is some(tax)
+      and 0 <= sale.returns.sum(visit => visit.tax else 0) + tax.refund_now <= tax_paid
+      and if is_all_back(sale.order, all_returned(sale, returning)) {
+        sale.returns.sum(visit => visit.tax else 0) + tax.refund_now == tax_paid
+      }
+  }
+
   kept = kept_lines(sale.order, all_returned(sale, returning))
   cheapest = price(kept, sale.promotions, limit)
   at_purchase = if kept == sale.order { cheapest } else { price_of_order(sale, limit) }
@@ -104,12 +145,34 @@ pub fn settle(sale: Sale, returning: [Item], limit: Int = max_steps) -> Settleme
     none => cheapest
   }
 
-  total_refund: Amount = max(sale.paid - pricing.total, 0)
+  levies = if sale.tax_paid is none { List<Levy>() } else { levies_on(pricing) }
+  total_refund: Amount = max(sale.paid - pricing.total - total_tax(levies), 0)
+  tax = tax_part(sale, levies, at_purchase, total_refund)
   refunded_earlier = net_refund(sale.returns) else panic("Visits has this as its rule")
   Settlement {
     kept,
     pricing,
     at_purchase,
+    total_refund,
+    refunded_earlier,
+    refund_now: total_refund - refunded_earlier,
+    tax,
+  }
+}
+
+fn tax_part(
+  sale: Sale,
+  take levies: List<Levy>,
+  at_purchase: Pricing?,
+  refund: Amount,
+) -> TaxPart? {
+  paid = try sale.tax_paid
+  total_refund: Amount = (paid - total_tax(levies)).clamp(0, refund)
+  refunded_earlier = net_tax(sale.returns) else panic("Visits has this as its rule")
+  TaxPart {
+    paid,
+    levies,
+    at_purchase: at_purchase.map(whole => total_tax(levies_on(whole))),
     total_refund,
     refunded_earlier,
     refund_now: total_refund - refunded_earlier,
@@ -130,8 +193,8 @@ spec fn is_all_back(order: [Line], returned: [Item]) -> Bool {
   every line in order { units_of(returned, line.sku) == line.quantity }
 }
 
-// Two histories of one sale end at the same total if they bring back as many of each product,
-// whatever their order, their visits and the amounts that were refunded on the way.
+// Two histories of one sale end at the same total and tax if they bring back as many of each
+// product, whatever their order, their visits and the amounts that were refunded on the way.
 pub proof fn only_the_items_matter(a: Sale, last_of_a: [Item], b: Sale, last_of_b: [Item]) {
   require b == Sale { ..a, returns: b.returns }
   require every line in a.order {
@@ -140,6 +203,7 @@ pub proof fn only_the_items_matter(a: Sale, last_of_a: [Item], b: Sale, last_of_
 
   claim if settle(a, last_of_a) returns first and settle(b, last_of_b) returns second {
     first.total_refund == second.total_refund
+      and first.tax?.total_refund == second.tax?.total_refund
   }
 }
 
@@ -152,6 +216,13 @@ pub proof fn recording_a_visit_settles_it(sale: Sale, visit: Visit, updated: Sal
       and visit.refunded == first.refund_now
       and settle(updated, []) returns second {
     second.kept == first.kept and second.refund_now == 0
+  }
+
+  claim if settle(sale, visit.items) returns first
+      and visit.tax == first.tax?.refund_now
+      and settle(updated, []) returns second
+      and second.tax is some(tax) {
+    tax.refund_now == 0
   }
 
   prove every sku: Text {

@@ -1,8 +1,8 @@
 import random
 import ./model
-import ./money { Money }
 import ./sale { Visit }
-import ./samples { amount_off, line }
+import ./samples { amount_off, line, taxed }
+import ./tax_model
 
 const shirt = Item { sku: "shirt" }
 
@@ -53,7 +53,9 @@ fn return_over_visits(edit sale: Sale, take units: List<Item>, edit rng: random.
   rng.shuffle(edit units)
   loop {
     items = units.split_off(rng.between(0, units.size))
-    sale.returns.push(Visit { items, refunded: settle(sale, items).refund_now })
+    settlement = settle(sale, items)
+    tax = settlement.tax?.refund_now
+    sale.returns.push(Visit { items, refunded: settlement.refund_now, tax })
     if units.is_empty() { return sale.returns.sum(visit => visit.refunded) }
   }
 }
@@ -81,5 +83,45 @@ test "however the items come back, the refunds add up to the spec's total" (seed
     var sale = Sale { order, paid, promotions }
     expect return_over_visits(edit sale, returned, edit rng) == expected
     expect return_over_visits(edit sale, the_rest, edit rng) == paid
+  }
+}
+
+// What this visit refunds, and the part of it that's tax.
+fn refund_and_tax(sale: Sale, sku: Str) -> (Money, Money) {
+  settlement = settle(sale, [Item { sku }])
+  (settlement.refund_now, settlement.tax?.refund_now else panic("the sale is taxed"))
+}
+
+fn lamp_and_bulb(paid: Amount, tax_paid: Amount) -> Sale {
+  Sale { order: [taxed(8, "lamp", 50), taxed(8, "bulb", 10)], paid, tax_paid }
+}
+
+test "an item is refunded with its own tax" {
+  expect refund_and_tax(lamp_and_bulb(64.80, 4.80), "bulb") == (10.80, 0.80)
+}
+
+test "the tax part stops at zero, and at the total refund" {
+  expect refund_and_tax(lamp_and_bulb(63, 3), "bulb") == (9, 0)
+  expect refund_and_tax(lamp_and_bulb(54.50, 4.80), "bulb") == (0.50, 0.50)
+  expect refund_and_tax(lamp_and_bulb(53, 4.80), "bulb") == (0, 0)
+}
+
+test "in any order, the same returns end at the same total and the same tax" (seed: u64) {
+  var rng = random.new(seed)
+  untaxed = model.random_order(edit rng)
+  order = tax_model.with_random_rates(untaxed, edit rng)
+  promotions = model.random_promotions(edit rng)
+  paid = Money.units(rng.below(8000))
+  tax_paid = Money.units(rng.between(0, paid.units))
+  var units = order.flat_map(each => List.filled(each.quantity, Item { sku: each.sku }))
+  rng.shuffle(edit units)
+  the_rest = units.split_off(rng.between(0, units.size))
+  at_once = settle(Sale { order, paid, tax_paid, promotions }, units)
+  for _ in 0..3 {
+    var sale = Sale { order, paid, tax_paid, promotions }
+    expect return_over_visits(edit sale, units, edit rng) == at_once.total_refund
+    expect net_tax(sale.returns) == at_once.tax?.total_refund
+    expect return_over_visits(edit sale, the_rest, edit rng) == paid
+    expect net_tax(sale.returns) == tax_paid
   }
 }

@@ -3,8 +3,9 @@ import ./model
 import ./money { Money }
 import ./order { Item }
 import ./sale { Sale }
-import ./samples { amount_off, any_of, bundle, line, multi_buy, percent_off }
+import ./samples { amount_off, any_of, bundle, line, multi_buy, percent_off, taxed }
 import ./settlement { settle }
+import ./tax_model
 
 // With so few amounts, promotions often tie. The large discounts can also hide a difference between
 // deals, by rounding it away or by taking the price down to nothing.
@@ -53,4 +54,32 @@ test "a tie that the limit leaves undecided shows the cheapest that was found" {
   whole = price([line("shirt", 20, 6)], promotions)
   expect positions(favor_purchase(cheapest, whole, kept, promotions, limit: 1_000_000)) == [1]
   expect favor_purchase(cheapest, whole, kept, promotions, limit: 0) == cheapest
+}
+
+// Either deal saves 10.00 on what's kept, but the multi-buy takes it all off the taxed mug.
+test "tax follows the purchase's deal, even if a new one that ties would be taxed less" {
+  pair = bundle(10, [any_of(["mug", "pot"]), any_of(["tea"])])
+  rival = multi_buy(["mug", "tea"], 2, pay_for: 1)
+  order = [taxed(20, "mug", 10), line("tea", 10), line("pot", 30)]
+  promotions: List<Promotion> = if each(true, false) { [pair, rival] } else { [rival, pair] }
+  sale = Sale { order, paid: 22, tax_paid: 2, promotions }
+  expect settle(sale, [Item { sku: "pot" }]).kept_price() == 11
+}
+
+test "among ties, rates don't change what's shown, and the tax is that of what's shown" (
+  seed: u64,
+) {
+  var rng = random.new(seed)
+  for _ in 0..20 {
+    plain = List.filled_by(4, at => line("p{at}", Money(5 * rng.between(1, 2)), rng.between(1, 2)))
+    order = tax_model.with_random_rates(plain, edit rng)
+    promotions = List.filled_by(rng.between(2, 6), _ => close_rival(edit rng, order))
+    returning = rng.sample(order, 2).map(each => Item { sku: each.sku })
+    untaxed = settle(Sale { order: plain, paid: 100, promotions }, returning).pricing
+    settlement = settle(Sale { order, paid: 100, tax_paid: 10, promotions }, returning)
+    shown = settlement.pricing
+    expect shown.plan == untaxed.plan and shown.applied == untaxed.applied
+    expect shown.steps == untaxed.steps
+    expect settlement.tax?.levies == tax_model.levies(settlement.kept, promotions, shown)
+  }
 }
