@@ -2,7 +2,7 @@
 import server/scenarios { CommandResult, run_command }
 import ./main
 
-fn expect_statement(sale: Str, items: Str, statement: Str) {
+pub fn expect_statement(sale: Str, items: Str, statement: Str) {
   scenarios.run(main.main, autostart: false, files: [("sale.json", sale)], () => {
     expect run_command("sale.json {items}") == CommandResult { stdout: statement }
   })

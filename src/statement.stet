@@ -1,10 +1,12 @@
 // What the clerk sees.
 import json
 import unicode
+import ./money { Money }
 import ./order { Item, Line }
 import ./pricing { Applied, Pricing }
 import ./sale { Sale, Visit }
-import ./settlement { Settlement }
+import ./settlement { Settlement, TaxPart }
+import ./tax { Levy, total_tax }
 
 pub fn statement(sale: Sale, returning: [Item], settlement: Settlement) -> Text {
   // No section whose figures are proved below is left out.
@@ -12,6 +14,7 @@ pub fn statement(sale: Sale, returning: [Item], settlement: Settlement) -> Text 
     kept_section(settlement.kept)
       + "\n"
       + deals_section(sale, settlement)
+      + set_apart(tax_section(settlement))
       + "\n"
       + totals_section(sale, settlement)
   )
@@ -20,6 +23,7 @@ pub fn statement(sale: Sale, returning: [Item], settlement: Settlement) -> Text 
   kept_section(settlement.kept)
     + "\n"
     + deals_section(sale, settlement)
+    + set_apart(tax_section(settlement))
     + "\n"
     + totals_section(sale, settlement)
     + set_apart(remarks_section(sale, settlement))
@@ -161,7 +165,58 @@ test outcome {
   0, 1 => "new"
 }
 
+fn tax_section(settlement: Settlement) -> Text {
+  tax = settlement.tax else return ""
+  if tax.levies.is_empty() { return "Tax: none\n" }
+  heading: List<List<Text>> = [["Tax:", "Taxable", "Tax"]]
+  unicode.format_table(heading + tax.levies.map(levy_row), [:left, :right, :right])
+}
+
+fn levy_row(levy: Levy) -> List<Text> {
+  ["  {levy.rate.text().without_trailing_zeros()}%", "{levy.taxable}", "{levy.tax}"]
+}
+
 fn totals_section(sale: Sale, settlement: Settlement) -> Text {
+  match settlement.tax {
+    some(tax) => taxed_totals(sale, settlement, tax)
+    none => untaxed_totals(sale, settlement)
+  }
+}
+
+fn taxed_totals(sale: Sale, settlement: Settlement, tax: TaxPart) -> Text {
+  // The last row goes by the whole refund, and its tax is negative if that moves the other way.
+  spec due = settlement.total_refund
+  spec earlier = settlement.refunded_earlier
+  claim result == unicode.format_table(
+    [
+      ["Totals:", "With tax", "Of which tax"],
+      ["Paid", "{sale.paid}", "{tax.paid}"],
+      ["Price of kept items", "{settlement.kept_price()}", "{total_tax(tax.levies)}"],
+      ["Total refund", "{due}", "{tax.total_refund}"],
+      ["Refunded earlier", "{earlier}", "{tax.refunded_earlier}"],
+      if earlier > due {
+        ["CUSTOMER OWES BACK", "{earlier - due}", "{tax.refunded_earlier - tax.total_refund}"]
+      } else {
+        ["REFUND NOW", "{due - earlier}", "{tax.total_refund - tax.refunded_earlier}"]
+      },
+    ],
+    [:left, :right, :right],
+  )
+
+  tax_now: Money = if settlement.refund_now < 0 { -tax.refund_now } else { tax.refund_now }
+  rows: List<List<Text>> = [
+    ["Totals:", "With tax", "Of which tax"],
+    ["Paid", "{sale.paid}", "{tax.paid}"],
+    ["Price of kept items", "{settlement.kept_price()}", "{total_tax(tax.levies)}"],
+    ["Total refund", "{settlement.total_refund}", "{tax.total_refund}"],
+    ["Refunded earlier", "{settlement.refunded_earlier}", "{tax.refunded_earlier}"],
+    [last_label(settlement), "{settlement.refund_now.abs()}", "{tax_now}"],
+  ]
+
+  unicode.format_table(rows, [:left, :right, :right])
+}
+
+fn untaxed_totals(sale: Sale, settlement: Settlement) -> Text {
   // The customer is told that they owe money just when they've had too much back, and by how much.
   spec due = settlement.total_refund
   spec earlier = settlement.refunded_earlier
@@ -180,31 +235,41 @@ fn totals_section(sale: Sale, settlement: Settlement) -> Text {
     [:left, :right],
   )
 
-  label = if settlement.refund_now < 0 { "CUSTOMER OWES BACK" } else { "REFUND NOW" }
   rows: List<List<Text>> = [
     ["Paid", "{sale.paid}"],
     ["Price of kept items", "{settlement.pricing.total}"],
     ["Total refund", "{settlement.total_refund}"],
     ["Refunded earlier", "{settlement.refunded_earlier}"],
-    [label, "{settlement.refund_now.abs()}"],
+    [last_label(settlement), "{settlement.refund_now.abs()}"],
   ]
 
   unicode.format_table(rows, [:left, :right])
+}
+
+fn last_label(settlement: Settlement) -> Str {
+  if settlement.refund_now < 0 { "CUSTOMER OWES BACK" } else { "REFUND NOW" }
 }
 
 // Explains the figures that a customer is likely to question.
 fn remarks_section(sale: Sale, settlement: Settlement) -> Text {
   var remarks = ""
   match settlement.at_purchase {
-    some(whole) => if sale.paid != whole.total {
-      remarks.add("Note: the whole order prices at {whole.total}, but {sale.paid} was paid.\n")
+    some(whole) => {
+      with_tax = whole.total + (settlement.tax?.at_purchase else 0)
+      if sale.paid != with_tax {
+        remarks.add("Note: the whole order prices at {with_tax}, but {sale.paid} was paid.\n")
+      }
     }
     none => remarks.add(
       "Note: the whole order is too complex to price, so the deals at purchase aren't known.\n"
     )
   }
 
-  if settlement.pricing.total > sale.paid {
+  if settlement.tax is some(tax) and tax.at_purchase is some(due) and due != tax.paid {
+    remarks.add("Note: the whole order's tax comes to {due}, but {tax.paid} was charged.\n")
+  }
+
+  if settlement.kept_price() > sale.paid {
     remarks.add(
       "Note: the kept items cost more than was paid, so the total refund stops at 0.00.\n"
     )
@@ -219,21 +284,31 @@ fn remarks_section(sale: Sale, settlement: Settlement) -> Text {
 
 // The entry that the next visit needs in the sale file, unless there's nothing to record.
 fn record_section(returning: [Item], settlement: Settlement) -> Text {
-  claim if returning.is_empty() and settlement.total_refund == settlement.refunded_earlier {
+  claim if returning.is_empty()
+      and settlement.total_refund == settlement.refunded_earlier
+      and settlement.tax?.total_refund == settlement.tax?.refunded_earlier {
     result == ""
   } else {
     result.ends_with("\n  {entry(returning, settlement)}\n")
   }
 
-  if returning.is_empty() and settlement.refund_now == 0 { return "" }
+  is_tax_due = settlement.tax is some(tax) and tax.refund_now != 0
+  if returning.is_empty() and settlement.refund_now == 0 and not is_tax_due { return "" }
   "Once it's settled, add this to the sale's \"returns\":\n  {entry(returning, settlement)}\n"
 }
 
 fn entry(returning: [Item], settlement: Settlement) -> Text {
-  // It reads back as this visit's items, and the money that brings the refunds to their total.
+  // It reads back as this visit's items, and the money and tax that bring the refunds to their
+  // totals.
   claim json.try_decode<Visit>(result) is some(visit)
     and visit.items == returning
     and visit.refunded == settlement.total_refund - settlement.refunded_earlier
+    and if settlement.tax is some(tax) {
+      visit.tax == tax.total_refund - tax.refunded_earlier
+    } else {
+      visit.tax is none
+    }
 
-  json.encode(Visit { items: copy returning, refunded: settlement.refund_now })
+  tax = settlement.tax?.refund_now
+  json.encode(Visit { items: copy returning, refunded: settlement.refund_now, tax })
 }
