@@ -1,5 +1,6 @@
 import ./budget { TooComplex }
-import ./samples { line, multi_buy }
+import ./order { Thousandths }
+import ./samples { line, multi_buy, taxed }
 import ./settlement { settle }
 
 // This is enough to price the pens, and not the screws.
@@ -53,4 +54,44 @@ test "a full return needs no work at all" {
   settlement = settle(sale, everything, limit: 0)
   expect settlement.refund_now == sale.paid
   expect statement(sale, everything, settlement).starts_with("Kept: nothing\n\nDeals: none\n")
+}
+
+test "the tax is settled when only the whole order is too complex to price" {
+  untaxed = pens_and_screws()
+  order = untaxed.order.map(each => Line { ..each, tax_rate: 10 })
+  sale = Sale { order, paid: 500, tax_paid: 40, promotions: untaxed.promotions }
+  screws = all_of(order[..100])
+  expect statement(sale, screws, settle(sale, screws, small_limit)).contains("""
+    REFUND NOW             493.40         39.40
+
+    Note: the whole order is too complex to price, so the deals at purchase aren't known.
+
+    Once it's settled
+    """)
+}
+
+test "there's an entry to add when only tax is due" {
+  visit = Visit { items: [Item { sku: "bulb" }], refunded: 10.80 }
+  sale = Sale { order: [taxed(8, "bulb", 10, 2)], paid: 21.60, tax_paid: 1.60, returns: [visit] }
+  expect statement(sale, [], settle(sale, [])).ends_with("""
+    REFUND NOW               0.00          0.80
+
+    Once it's settled, add this to the sale's "returns":
+      \{"items":[],"refunded":0.00,"tax":0.80}
+
+    """)
+}
+
+test "a sale whose only rate is 0 is still taxed" {
+  sale = Sale { order: [taxed(0, "bread", 2, 2)], paid: 4, tax_paid: 0 }
+  bread = Item { sku: "bread" }
+  text = statement(sale, [bread], settle(sale, [bread]))
+  expect text.contains("\n  0%     2.00  0.00\n")
+  expect text.ends_with(`"refunded":2.00,"tax":0.00}` + "\n")
+}
+
+test "a rate is shown without trailing zeros" {
+  for (rate, shown) in [(100_000, "100"), (10_000, "10"), (7_050, "7.05"), (1, "0.001")] {
+    expect levy_row(Levy { rate: Thousandths.units(rate), taxable: 0, tax: 0 })[0] == "  {shown}%"
+  }
 }

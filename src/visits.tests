@@ -3,24 +3,38 @@
 import json
 import random
 import server/scenarios { run_command }
+import ./budget { max_steps }
 import ./main
 import ./model
 import ./money { Money }
 import ./order { Item, Line }
+import ./pricing
 import ./promotions { Promotion }
 import ./sale { Visit }
+import ./tax { Levy }
+import ./tax_model
+import ./ties { favor_purchase }
 
 // The file is spelled out here as README.md gives it, so that a change to the format is noticed.
-data SaleFile { order: List<Line>, paid: Money, promotions: List<Promotion>, entries: List<Text> }
+data SaleFile {
+  order: List<Line>,
+  paid: Money,
+  tax_paid: Money? = none,
+  promotions: List<Promotion>,
+  entries: List<Text>,
+}
 
 fn SaleFile.text(self) -> Text {
-  lines = @order.map(
-    line => "\{\"sku\": \"{line.sku}\", \"price\": {line.price}, \"quantity\": {line.quantity}}"
-  )
+  lines = @order.map(line => {
+    rate = line.tax_rate.map(rate => ", \"tax_rate\": {rate}") else ""
+    "\{\"sku\": \"{line.sku}\", \"price\": {line.price}, \"quantity\": {line.quantity}{rate}}"
+  })
+
+  tax_paid = @tax_paid.map(tax => " \"tax_paid\": {tax},") else ""
   offers =
     List.filled_by(@promotions.size, at => "\{\"name\": \"#{at}\", {terms_of(@promotions[at])}}")
   """
-    \{"order": [{lines.join(",")}], "paid": {@paid},
+    \{"order": [{lines.join(",")}], "paid": {@paid},{tax_paid}
      "promotions": [{offers.join(",")}], "returns": [{@entries.join(",")}]}
     """
 }
@@ -104,9 +118,8 @@ fn expect_possible(promotion: Promotion, basket: [Line], times: Int, saving: Mon
 fn number(text: Str) -> Int { text.to_int() else panic("{text} should be a number") }
 fn money(text: Str) -> Money { Money.units(number(text.replace(".", ""))) }
 
-// Returns some of the kept units, and pastes the printed entry into the file. `held` is what the
-// customer has had back so far.
-fn visit(edit sale: SaleFile, edit kept: List<Line>, edit held: Money, edit rng: random.Rng) {
+// Takes some units out of what's kept, and gives the command line that returns them.
+fn bring_some_back(edit kept: List<Line>, edit rng: random.Rng) -> Text {
   var arguments = "-"
   for edit line in kept {
     count = if rng.chance(0.5) { rng.between(0, line.quantity) } else { 0 }
@@ -114,6 +127,13 @@ fn visit(edit sale: SaleFile, edit kept: List<Line>, edit held: Money, edit rng:
     if count > 0 { arguments.add(" {line.sku}={count}") }
   }
 
+  arguments
+}
+
+// Returns some of the kept units, and pastes the printed entry into the file. `held` is what the
+// customer has had back so far.
+fn visit(edit sale: SaleFile, edit kept: List<Line>, edit held: Money, edit rng: random.Rng) {
+  arguments = bring_some_back(edit kept, edit rng)
   run = run_command(arguments, input: sale.text())
   expect run.exit_code == 0 and run.stderr == ""
   sections = sections_of(run.stdout)
@@ -163,6 +183,101 @@ test "every statement on the way to a full return agrees with the model" (seed: 
     var sale = SaleFile { order, paid, promotions, entries: [] }, kept = copy order, held: Money = 0
     while kept.any(line => line.quantity > 0) { visit(edit sale, edit kept, edit held, edit rng) }
     visit(edit sale, edit kept, edit held, edit rng)
+  })
+}
+
+// The model's tax on what's kept. It has to ask the real code which combination is shown.
+fn levies_for(sale: SaleFile, kept: [Line]) -> List<Levy> {
+  whole = pricing.price(sale.order, sale.promotions)
+  shown =
+    favor_purchase(pricing.price(kept, sale.promotions), whole, kept, sale.promotions, max_steps)
+  tax_model.levies(kept, sale.promotions, shown)
+}
+
+fn tax_for(sale: SaleFile, kept: [Line]) -> Money { levies_for(sale, kept).sum(levy => levy.tax) }
+
+fn expect_levies(section: [Text], levies: [Levy]) {
+  expect section[0] == if levies.is_empty() { "Tax: none" } else { "Tax: Taxable Tax" }
+  expect section[1..]
+    == levies.map(levy => "{F64(levy.rate.units) / 1000}% {levy.taxable} {levy.tax}")
+}
+
+// What the customer has had back so far, and the part of it that was tax.
+data Held { money: Money = 0, tax: Money = 0 }
+
+fn taxed_visit(edit sale: SaleFile, edit kept: List<Line>, edit held: Held, edit rng: random.Rng) {
+  arguments = bring_some_back(edit kept, edit rng)
+  run = run_command(arguments, input: sale.text())
+  expect run.exit_code == 0 and run.stderr == ""
+  sections = sections_of(run.stdout)
+  expect_kept(sections[0], kept)
+  expect_deals(sections[1], sale, kept)
+  expect_levies(sections[2], levies_for(sale, kept))
+
+  tax_paid = sale.tax_paid else panic("the sale is taxed")
+  tax = tax_for(sale, kept)
+  price = model.cheapest_price(kept, sale.promotions) + tax
+  money_due = max(sale.paid - price, 0)
+  due = Held { money: money_due, tax: min(max(tax_paid - tax, 0), money_due) }
+  expect sections[3] == [
+    "Totals: With tax Of which tax",
+    "Paid {sale.paid} {tax_paid}",
+    "Price of kept items {price} {tax}",
+    "Total refund {due.money} {due.tax}",
+    "Refunded earlier {held.money} {held.tax}",
+    if held.money > due.money {
+      "CUSTOMER OWES BACK {held.money - due.money} {held.tax - due.tax}"
+    } else {
+      "REFUND NOW {due.money - held.money} {due.tax - held.tax}"
+    },
+  ]
+
+  whole_tax = tax_for(sale, sale.order)
+  whole = model.cheapest_price(sale.order, sale.promotions) + whole_tax
+  var notes = List<Text>()
+  if whole != sale.paid {
+    notes.push("Note: the whole order prices at {whole}, but {sale.paid} was paid.")
+  }
+
+  if whole_tax != tax_paid {
+    notes.push("Note: the whole order's tax comes to {whole_tax}, but {tax_paid} was charged.")
+  }
+
+  expect sections.flat_map(section => section).filter(line => line.contains("whole order")) == notes
+  expect run.stdout.contains("Note: the kept items cost more") == (price > sale.paid)
+  expect run.stdout.contains("Note: the earlier refunds") == (held.money > due.money)
+
+  has_entry = arguments != "-" or held != due
+  expect run.stdout.contains("add this to the sale's") == has_entry
+  if has_entry { sale.entries.push(sections[sections.size - 1][1]) }
+  held = due
+
+  // Now and then, a clerk hands out too much, or books too much of it as tax.
+  if rng.chance(0.3) {
+    extra = Held { money: Money(rng.below(3)), tax: Money(rng.below(3)) }
+    sale.entries.push("\{\"items\": [], \"refunded\": {extra.money}, \"tax\": {extra.tax}}")
+    held = Held { money: due.money + extra.money, tax: due.tax + extra.tax }
+  }
+}
+
+test "every statement of a taxed sale agrees with the models" (seed: u64) with scenarios {
+  var rng = random.new(seed)
+  untaxed = model.random_order(edit rng)
+  order = tax_model.with_random_rates(untaxed, edit rng)
+  promotions = model.random_promotions(edit rng)
+  var sale = SaleFile { order, paid: 0, promotions, entries: [] }
+  tax_paid = if rng.chance(0.7) { tax_for(sale, order) } else { Money.units(rng.below(1000)) }
+  sale.tax_paid = tax_paid
+  sale.paid = tax_paid
+    + if rng.chance(0.7) { model.cheapest_price(order, promotions) } else { Money(rng.below(50)) }
+
+  scenarios.run(main.main, autostart: false, () => {
+    var kept = copy order, held = Held {}
+    while kept.any(line => line.quantity > 0) {
+      taxed_visit(edit sale, edit kept, edit held, edit rng)
+    }
+
+    taxed_visit(edit sale, edit kept, edit held, edit rng)
   })
 }
 
