@@ -130,6 +130,27 @@ for n in [17, 43, 129, 513, 4_097]:
     )
 
 
+def taxed(order):
+    return [{**line, "tax_rate": (n + 1) / 1000} for n, line in enumerate(order)]
+
+
+# These shapes are also run with a tax rate for each line, on as many lines as then fit in the file.
+for name, count, quantity in [
+    ("many products", 23_000, 1),
+    ("many thresholds", 11_000, 1),
+    ("one wide deal", 19_500, 1),
+    ("one wide set", 19_500, 1),
+    ("one wide bundle", 19_500, 1),
+    ("many parts", 16_000, 1),
+    ("separate deals", 7_800, 3),
+    ("many new deals", 5_000, 3),
+    ("chain of deals", 7_800, 1),
+    ("rival deals", 50, 5),
+    ("a megabyte of rivals", 2_000, 3),
+]:
+    SHAPES[f"{name}, taxed"] = (lambda c=count, q=quantity: taxed(lines(c, q)), SHAPES[name][1])
+
+
 # Returns the exit code, or none if the run had to be stopped, and its output, time and memory.
 def run(program, sale, items):
     text = json.dumps(sale, separators=(",", ":"))
@@ -157,18 +178,22 @@ def check(name):
     make_order, make_promotions = SHAPES[name]
     order = make_order()
     sale = {"order": order, "paid": 123, "promotions": make_promotions(order)}
+    refund = ["REFUND", "NOW", "123.00"]
+    if "tax_rate" in order[0]:
+        sale["tax_paid"] = 23
+        refund.append("23.00")
     everything = [f"{line['sku']}={line.get('quantity', 1)}" for line in order]
     one_of_each = [line["sku"] for line in order if line.get("quantity") == 3]
     is_good = True
     for visit, items in [("some", one_of_each or skus(order[:1])), ("all", everything)]:
         code, output, seconds, memory = run(os.environ["PROGRAM"], sale, items)
         if visit == "all":
-            passed = code == 0 and ["REFUND", "NOW", "123.00"] in map(str.split, output.split("\n"))
+            passed = code == 0 and refund in map(str.split, output.split("\n"))
         else:
             passed = code == 0 or (code == 4 and "too complex to price" in output)
         passed = passed and memory <= MAX_MEMORY
         result = "too complex" if "too complex" in output else "priced" if code == 0 else code
-        print(f"{name:22} {visit:4} {seconds:5.1f} s {memory / 1e9:5.2f} GB  {result or 'stopped'}",
+        print(f"{name:28} {visit:4} {seconds:5.1f} s {memory / 1e9:5.2f} GB  {result or 'stopped'}",
               "" if passed else "FAILED", flush=True)
         is_good = is_good and passed
     return is_good

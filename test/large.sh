@@ -59,3 +59,24 @@ expect_refund 5999.00 p3000 p2999 p2998
   echo '], "paid": 2200}'
 } > sale.json
 expect_refund 2200.00 $(seq 80 | sed 's/^/p/')
+
+# many_rates TERMS writes a sale of 18,000 products at 1000.00, under a promotion with these terms.
+# Each has its own rate, from 0.001% to 18%, so at full price their tax is from 0.01 to 180.00.
+many_rates() {
+  lines=$(seq 18000 | awk '{ printf "{\"sku\":\"%d\",\"price\":1000,\"tax_rate\":%.3f}\n", $1, $1 / 1000 }')
+  cat > sale.json <<END
+{"order": [$(echo "$lines" | paste -sd, -)], "paid": 20000000, "tax_paid": 2000000,
+ "promotions": [{"name": "Half price", $1}]}
+END
+}
+skus="\"skus\": [$(seq 18000 | sed 's/.*/"&"/' | paste -sd, -)]"
+
+# Half of each odd cent is rounded up, so the tax is 810,090.00 on 9,000,000.00.
+many_rates '"type": "percent_off", "above": 0, "percent": 50'
+expect_refund '10189910.00  *1189910.00'
+many_rates '"type": "bundle", "price": 500, "parts": [{'"$skus"'}]'
+expect_refund '10189910.00  *1189910.00'
+
+# The higher half of the rates are free, which leaves 405,045.00 of tax.
+many_rates '"type": "multi_buy", "buy": 2, "pay_for": 1, '"$skus"
+expect_refund '10594955.00  *1594955.00'
