@@ -19,8 +19,11 @@ pub fn by_rate(portions: [Portion]) -> List<Portion> {
   claim total_of(result) == total_of(portions) and has_highest_first(result)
   claim if none_is_negative(portions) { none_is_negative(result) }
 
+  sorted = portions.sorted_by(portion => -portion.rate)
   var totals = List<Portion>()
-  for portion in portions.sorted_by(portion => -portion.rate) {
+  for at, portion in sorted {
+    invariant has_highest_first(totals) and totals.last()?.rate == sorted[..at].last()?.rate
+
     if totals.last()?.rate == portion.rate {
       totals[totals.size - 1].amount += portion.amount
     } else {

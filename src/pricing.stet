@@ -30,6 +30,15 @@ pub spec fn Pricing.lists_each_once(self) -> Bool {
     and every applied in @applied { applied.times > 0 }
 }
 
+// Whether the plan keeps the rules, and the figures follow from it.
+pub spec fn Pricing.adds_up(self) -> Bool {
+  has_dearest_first(@lines)
+    and keeps_the_rules(@plan, @lines, @deals)
+    and @shelf == @lines.sum(line => line.price * line.quantity)
+    and @subtotal.units == @shelf.units - cents_saved_by(@plan, @lines, @deals)
+    and @total <= @subtotal
+}
+
 // A promotion that lowered the price.
 pub data Applied {
   promotion: Size,  // its position among the promotions
@@ -86,6 +95,13 @@ pub fn price(basket: [Line], promotions: [Promotion], limit: Int = max_steps) ->
 
   claim if succeeds { result.lists_each_once() }
 
+  // The lines and deals that it keeps are the ones that it priced.
+  claim if succeeds {
+    result.lines == dearest_first(basket)
+      and result.deals == deals_among(promotions)
+      and result.adds_up()
+  }
+
   shelf = shelf_total(basket) else panic("an order's total is checked when it's read")
   lines = dearest_first(basket)
   deals = deals_among(promotions)
@@ -125,7 +141,7 @@ spec fn is_earned_discount(
     and applied.saving == promotions[applied.promotion].discount(shelf, subtotal)
 }
 
-fn dearest_first(basket: [Line]) -> List<Line> {
+pub fn dearest_first(basket: [Line]) -> List<Line> {
   claim is_permutation(result, basket) and has_dearest_first(result)
 
   basket.sorted_by(line => -line.price)

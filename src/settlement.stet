@@ -3,7 +3,7 @@
 import ./budget { TooComplex, max_steps }
 import ./money { Amount, Money, Refund }
 import ./order { Item, Line, ReturnError, can_return, kept_lines, units_of }
-import ./pricing { Pricing, price }
+import ./pricing { Pricing, dearest_first, price }
 import ./sale { Sale, Visit, net_refund, net_tax }
 import ./tax { Levy, levies_on, total_tax }
 import ./ties { favor_purchase, is_priced_under_some }
@@ -18,7 +18,7 @@ pub type Settlement {
   pub readonly tax: TaxPart?,       // if the sale is taxed
 }
   claim @refunded_earlier + @refund_now == @total_refund
-  claim @pricing.lists_each_once()
+  claim @pricing.lists_each_once() and @pricing.adds_up()
   claim if @at_purchase is some(whole) { whole.lists_each_once() }
 
 // The part of each of a settlement's figures that's tax. The pricings are before tax.
@@ -77,7 +77,9 @@ pub fn settle(sale: Sale, returning: [Item], limit: Int = max_steps) -> Settleme
     if sale.tax_paid is some(tax_paid) {
       result.tax is some(tax)
         and tax.paid == tax_paid
+        and result.pricing.lines == dearest_first(result.kept)
         and tax.levies == levies_on(result.pricing)
+        and tax.levies.sum(levy => levy.taxable) == result.pricing.total
         and result.kept_price() == result.pricing.total + total_tax(tax.levies)
         and tax.total_refund == min(max(tax_paid - total_tax(tax.levies), 0), result.total_refund)
         and tax.refunded_earlier == sale.returns.sum(visit => visit.tax else 0)
@@ -92,6 +94,8 @@ pub fn settle(sale: Sale, returning: [Item], limit: Int = max_steps) -> Settleme
       result.at_purchase == whole
     } else {
       result.at_purchase is none
+        and price(result.kept, sale.promotions, limit) returns cheapest
+        and result.pricing == cheapest
     }
   }
 
@@ -166,6 +170,8 @@ fn tax_part(
   at_purchase: Pricing?,
   refund: Amount,
 ) -> TaxPart? {
+  proved require if at_purchase is some(whole) { whole.adds_up() }
+
   paid = try sale.tax_paid
   total_refund: Amount = (paid - total_tax(levies)).clamp(0, refund)
   refunded_earlier = net_tax(sale.returns) else panic("Visits has this as its rule")

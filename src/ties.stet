@@ -3,7 +3,7 @@
 //
 // Ties go by the final price, since a threshold discount can hide a difference between deals.
 import ./order { Line }
-import ./pricing { Pricing, price }
+import ./pricing { Pricing, dearest_first, price }
 import ./promotions { AmountOff, Promotion }
 
 // Returns a pricing of the kept items that's as cheap as `cheapest`, and would cost more without
@@ -16,13 +16,14 @@ pub fn favor_purchase(
   promotions: [Promotion],
   limit: Int,
 ) -> Pricing {
-  proved require cheapest.lists_each_once()
+  proved require cheapest.lists_each_once(), cheapest.adds_up()
+  proved require cheapest.lines == dearest_first(kept)
 
-  // No money changes.
+  // The price before tax doesn't change.
   claim result.total == cheapest.total
 
   // What's shown is a real pricing of the kept items, under some of the promotions.
-  claim result.lists_each_once()
+  claim result.lists_each_once() and result.adds_up() and result.lines == cheapest.lines
   claim result == cheapest or is_priced_under_some(result, kept, promotions)
 
   // If the purchase's promotions are enough by themselves, nothing else is shown.

@@ -16,7 +16,7 @@ proof fn free_places_by_sets(units: Int, buy: Quantity, pay_for: Quantity) {
   if units > 0 { free_places_by_sets(units - 1, buy, pay_for) }
 }
 
-proof fn free_cents_of_copies(
+pub proof fn free_cents_of_copies(
   prices: [Int],
   cents: Int,
   count: Int,
@@ -32,10 +32,10 @@ proof fn free_cents_of_copies(
   if count > 0 { free_cents_of_copies(prices, cents, count - 1, buy, pay_for) }
 }
 
-spec fn cents_at(basket: [Line], line: Int) -> Int { basket.get(line)?.price.units else 0 }
+pub spec fn cents_at(basket: [Line], line: Int) -> Int { basket.get(line)?.price.units else 0 }
 
 // The price of each picked unit, in the order of the picks.
-spec fn prices_by_pick(picks: [Pick], basket: [Line]) -> [Int] {
+pub spec fn prices_by_pick(picks: [Pick], basket: [Line]) -> [Int] {
   picks.flat_map(pick => copies(cents_at(basket, pick.line), pick.count))
 }
 
@@ -66,7 +66,7 @@ proof fn sum_by_pick(picks: [Pick], basket: [Line], worth: fn(Int) -> Int) {
 }
 
 // Sorting the picks by price puts their units in the basket's order.
-proof fn sorted_picks_follow_the_basket(row: [Pick], picks: [Pick], basket: [Line]) {
+pub proof fn sorted_picks_follow_the_basket(row: [Pick], picks: [Pick], basket: [Line]) {
   require is_permutation(row, picks), has_dearest_first(basket)
   require every pick in picks { pick.line < basket.size }
   require every at in 1..row.size {
