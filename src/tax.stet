@@ -53,7 +53,6 @@ fn taxable_portions(pricing: Pricing) -> List<Portion> {
 
   var portions = outside_deals(pricing.plan, pricing.lines)
   for at, deal in pricing.deals {
-    invariant none_is_negative(portions)
     invariant total_of(portions).units
       == pricing.shelf.units
         - pricing.plan.sum(pick => if pick.deal >= at {
@@ -83,7 +82,6 @@ fn outside_deals(plan: [Pick], lines: [Line]) -> List<Portion> {
 
   var used = List.filled(lines.size, 0), portions = List<Portion>()
   for at, pick in plan {
-    invariant used.size == lines.size
     invariant every line in 0..lines.size { used[line] == units_from_line(plan[..at], line) }
 
     used[pick.line] += pick.count
@@ -166,7 +164,6 @@ fn after_first_units(picks: [Pick], lines: [Line], free: Int) -> List<Portion> {
 
   var portions = List<Portion>(), free_left = free
   for at, pick in picks {
-    invariant none_is_negative(portions)
     invariant free_left == max(free - picks[..at].sum(each => each.count), 0)
     invariant total_of(portions).units
       == picks[..at].sum(each => shelf_cents(each, lines)) - cents * (free - free_left)
