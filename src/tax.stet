@@ -11,8 +11,7 @@ import ./order { Line, Quantity, Rate }
 import ./portions { Portion, after_saving, has_highest_first, none_is_negative, total_of }
 import ./pricing { Pricing }
 import ./rules {
-  cents_saved, copies, free_cents, has_dearest_first, sets_in, share_of, unit_prices,
-  units_from_line,
+  cents_saved, copies, free_cents, has_dearest_first, share_of, unit_prices, units_from_line,
 }
 
 // One for each rate that the basket's items have, with the highest first.
