@@ -1,7 +1,8 @@
 # refund
 
 Works out the refund for a partial return. It finds the cheapest price of the kept items under the
-original promotions, refunds the rest of the payment, and shows which deals survived.
+original promotions, refunds the rest of the payment, and shows which deals survived. Sales tax is
+refunded with the items that it was charged on.
 
     stet release -o out/refund                    # builds it
     out/refund examples/shirts.json shirt         # the third shirt was free, so 0.00
@@ -45,14 +46,16 @@ a customer can ask before deciding.
 
 ## The sale file
 
-It's JSON, and [examples/second-visit.json](examples/second-visit.json) has one of everything.
+It's JSON, and [examples/second-visit.json](examples/second-visit.json) has one of everything but
+tax, which is in [examples/taxed.json](examples/taxed.json).
 
 | Field | What it holds |
 |-|-|
-| `order` | A line for each product: `sku`, the shelf `price` of one, and `quantity` |
+| `order` | A line for each product: `sku`, the shelf `price` of one before tax, `quantity`, and an optional `tax_rate` |
 | `paid` | The payment |
+| `tax_paid` | Optional. The part of `paid` that was tax. A sale that has it is taxed |
 | `promotions` | Optional. Those in force at purchase, each with a `type`, a `name` and the fields below |
-| `returns` | Optional. Each earlier visit's `items` (`sku` and `quantity`), and what was really `refunded`, which is negative if the customer paid money back |
+| `returns` | Optional. Each earlier visit's `items` (`sku` and `quantity`), and what was really `refunded`, which is negative if the customer paid money back. `tax` is the part of that which was tax. It can be negative too, and is 0.00 if it's left out |
 
 | `type` | Fields | Meaning |
 |-|-|-|
@@ -61,8 +64,12 @@ It's JSON, and [examples/second-visit.json](examples/second-visit.json) has one 
 | `amount_off` | `above`, `amount` | An amount off for spending more than `above`. For "100.00 or more", write 99.99 |
 | `percent_off` | `above`, `percent` | A percentage off, in the same way |
 
-A `quantity` is 1 if it's left out, and at most a million. Amounts and percentages have at most two
+A `quantity` is 1 if it's left out, and at most a million. Amounts and a `percent` have at most two
 decimal places, and amounts and the order's total go up to a trillion.
+
+A `tax_rate` is a percentage from 0 to 100 with up to three decimal places, and a line without one is
+at 0%. `tax_rate` and `tax` need `tax_paid`, which needs a line with a `tax_rate` and can't be more
+than `paid`. The earlier `tax` amounts can't add up to less than zero.
 
 ## How promotions combine
 
@@ -74,6 +81,44 @@ decimal places, and amounts and the order's total go up to a trillion.
 - Ties favor the purchase. If the promotions that applied then are enough to reach the cheapest price,
   only those are shown. One is "new" only if the kept items would otherwise cost more.
 
+## Sales tax
+
+Promotions, "cheapest" and ties all go by prices before tax. **Tax follows the combination that's
+shown, even if one that ties would be taxed less.**
+
+1. Each rate starts with its items' shelf price.
+2. A multi-buy's saving comes off its free units' rates. Among its units of one price, the higher
+   rates are free first.
+3. A bundle's saving, over all its sets, is split among the rates in proportion to the shelf price of
+   the units that it used.
+4. The threshold discount is then split in proportion to what each rate has left. What remains is
+   taxable.
+5. Each rate's tax is rounded once, to the nearest cent, with a half going up.
+
+In a split, each share is rounded down. The leftover cents go one each to the largest fractions, the
+higher rate first on a tie.
+
+The total refund is the payment, less the kept items' price with tax, and never below zero. Its tax
+part is `tax_paid` less the kept items' tax, but never below zero or above the total refund. Each visit
+brings the earlier refunds and their tax to those totals. `out/refund examples/taxed.json steak` ends:
+
+    Tax:   Taxable   Tax
+      10%    80.00  8.00
+
+    Totals:              With tax  Of which tax
+    Paid                   119.40          8.40
+    Price of kept items     88.00          8.00
+    Total refund            31.40          0.40
+    Refunded earlier        13.20          1.20
+    REFUND NOW              18.20         -0.80
+
+    Once it's settled, add this to the sale's "returns":
+      {"items":[{"sku":"steak","quantity":1}],"refunded":18.20,"tax":-0.80}
+
+In the last row, tax is negative if it moves against the label. Here the grill has lost its share of a
+bundle's saving, so more tax is due on it. The notes go by prices with tax, and one says if the whole
+order's tax isn't `tax_paid`. The entry to add always has `tax`, and is also shown when only tax is due.
+
 ## The limit
 
 Finding the cheapest price is NP-hard, so there's a limit on the work. **Pricing one basket may take
@@ -81,14 +126,16 @@ Finding the cheapest price is NP-hard, so there's a limit on the work. **Pricing
 the whole order, and settles ties with the steps that those leave. So with a file of up to 1 MB, a run
 ends within about 20 seconds and 2 GB. The program counts steps and bytes itself, so the same sale and
 items get the same result on any machine. The time leaves out any wait for memory: a virtual machine
-that's slow to supply it has added 20 seconds to a hard order.
+that's slow to supply it has added 20 seconds to a hard order. Tax is worked out afterwards and takes
+none of the steps, so it never makes a basket too complex, however many rates there are.
 
 The limit never leads to a guess:
 
 - If the kept items can't be priced, there's no statement, and the exit code is 4.
-- If only the whole order can't be priced, the visit is settled. The table lists the deals that apply
-  now, with `?` for what isn't known about the purchase, and a note says why.
-- If a tie can't be decided, the cheapest combination that was found is shown. The money is the same.
+- If only the whole order can't be priced, the visit is settled, with its tax. The table lists the
+  deals that apply now, with `?` for what isn't known about the purchase, and a note says why.
+- If a tie can't be decided, the cheapest combination that was found is shown. The price before tax
+  is the same.
 - Returning everything always works.
 
 Large quantities cost little. What costs most is many deals that overlap on many products. These
@@ -111,19 +158,19 @@ visits were measured by hand:
 isn't proved.
 
 *The refund*
-- The total refund is the payment less the price found for the kept items, and is never below zero
-  or above the payment.
+- The total refund is the payment less the price found for the kept items, with any tax, and is never
+  below zero or above the payment.
 - This visit's refund, or the money owed back, brings the earlier refunds to exactly that total.
   Once the visit is recorded, nothing more is due.
 - Returning everything gives back every cent, however hard the order is to price.
-- The same returns end at the same total, in any order and over any number of visits.
+- The same returns end at the same total and the same tax, in any order and over any number of visits.
 - A file is only accepted if its earlier returns are possible by themselves.
 - Once the file and the items have been read, a return is refused as not held exactly when, counting
   earlier visits, it has an item that wasn't bought or more of one than was bought.
 - Any other visit is settled unless the search gives up on the kept items. The whole order and the
   ties never stop it.
 
-*The price*
+*The price before tax*
 - It's the shelf price, less just what the units that the search gave to each deal earn under that
   promotion's terms, less the largest threshold discount. [src/rules.stet](src/rules.stet) states
   those terms. A multi-buy's units form sets from the dearest down.
@@ -132,19 +179,28 @@ isn't proved.
 - A threshold discount needs spending above its threshold. An amount off is then taken in full, or
   as far as zero, and a percentage is rounded in the customer's favor by less than a cent.
 - Saving more by deals never raises the price after a threshold discount.
-- Favoring the purchase changes no money. If the search reaches the same price with just the
+- Favoring the purchase doesn't change it. If the search reaches the same price with just the
   purchase's promotions, within the steps that are left, no other is shown.
+
+*The tax*
+- The taxable amounts add up to exactly the kept items' price before tax, and none is negative. How
+  they're shared among the rates is only tested.
+- No rate is listed twice, and each one's tax is rounded to the nearest cent, with a half going up.
+- The refund's tax part is `tax_paid` less the kept items' tax, but never below zero or above the
+  total refund. This visit brings the earlier tax to exactly that, and once the visit is recorded, no
+  more is due.
+- In total, nobody gets back more tax than they paid, and returning everything gives back all of it.
 
 *The statement*
 - What's printed is one statement, for the sale that was read and the items that were typed. A
   return that's refused, or too complex to price, prints none.
 - An item that's typed as one of the order's skus is never taken for another product.
-- Its five totals are the settlement's. It says "CUSTOMER OWES BACK" exactly when the earlier refunds
-  come to more than the total, and gives the difference.
+- Its five totals, and a taxed sale's column of tax, are the settlement's. It says "CUSTOMER OWES BACK"
+  exactly when the earlier refunds come to more than the total, and gives the difference.
 - Each promotion that applied at purchase or applies now has one row, with its times, its savings
   and the outcome that follows from those times. If the whole order can't be priced, each one that
   applies now has a row, with `?` for the outcome and the purchase.
-- The entry to add is there whenever items or money change hands, and reads back as just those.
+- The entry to add is there whenever items, money or tax change hands, and reads back as just those.
 
 **Checked on every run:** each deal gets only whole sets of its own products, and no unit is used
 twice. The check is proved to test exactly that, and the program panics if the search fails it.
@@ -164,6 +220,10 @@ twice. The check is proved to test exactly that, and the program panics if the s
   the search.
 - That each of several "new" deals is needed for the price, which is compared with the brute-force
   pricer on random sales that are full of ties.
+- Which rates each saving comes off. On random baskets, that's compared with a model that goes a unit
+  and a cent at a time, and takes only the combination from the real code. On random sales that are
+  full of ties, rates are also tested to change neither the combination nor the steps.
 - Reading the file and the command line, the exit codes, the list of kept items, the notes, the
-  promotions' names, and the deals' headings and layout. Random sales go through the command a visit
-  at a time, and each statement is read back and compared with the brute-force pricer.
+  promotions' names, the deals' headings and layout, and the table of rates. Random sales, taxed and
+  not, go through the command a visit at a time, and each statement is read back and compared with the
+  brute-force pricer and the model of the tax.

@@ -5,6 +5,7 @@ import server/scenarios { CommandResult, run_command, start_command }
 
 const shirts: Str = embed "../examples/shirts.json"
 const second_visit: Str = embed "../examples/second-visit.json"
+const taxed_sale: Str = embed "../examples/taxed.json"
 const plain_sale = `{"order": [{"sku": "shirt", "price": 20, "quantity": 3}], "paid": 60}`
 
 // Runs a test's commands on a machine that has this sale in sale.json.
@@ -330,7 +331,7 @@ test "a promotion's name can't send control codes to the terminal" with scenario
 
 // Changes one byte of a valid file, or cuts the file short there.
 test "a damaged sale file doesn't crash or hang the program" (position: u16, new_byte: u8?) {
-  var input = copy second_visit.bytes
+  var input = copy each(second_visit, taxed_sale).bytes
   index = Int(position) % input.size
   if new_byte is some(byte) { input[index] = byte } else { input.truncate(index) }
   _ = tasks.isolated(limits: tasks.Limits { cpu: :total(1s), memory: 1 << 28 }, () => {
