@@ -177,6 +177,9 @@ fn levy_row(levy: Levy) -> List<Text> {
 }
 
 fn totals_section(sale: Sale, settlement: Settlement) -> Text {
+  claim if settlement.tax is some(tax) { result == taxed_totals(sale, settlement, tax) }
+  claim if settlement.tax is none { result == untaxed_totals(sale, settlement) }
+
   match settlement.tax {
     some(tax) => taxed_totals(sale, settlement, tax)
     none => untaxed_totals(sale, settlement)
