@@ -1,14 +1,15 @@
 # Notes
 
 ## Open questions
-- Should a multi-buy that leaves some units of one price out of its sets take the ones with the
-  higher tax rates? Today it doesn't look at rates. Which units it takes is counted as part of the
-  combination, and "higher rates are free first" is applied only to the units in its sets.
+- Should the store keep the delivery when everything comes back? Today it doesn't. The delivery
+  ticket's formula, read alone, would keep it. But SPEC.md and rule 2 give back every cent, and the
+  ticket charges delivery "along with the kept items". Keeping it would mean changing both of those.
 
 ## Rules that must always hold
-1. I get back, in total, what I paid minus the price of what I keep, with its tax: never less than
-   nothing, and never more than I paid.
-2. If I return everything, I get back every cent, however hard the order is to price.
+1. I get back, in total, what I paid minus the price of what I keep, with its tax, and minus the
+   delivery if I keep anything: never less than nothing, and never more than I paid.
+2. If I return everything, I get back every cent, including the delivery, however hard the order is
+   to price.
 3. The same returns end at the same total and the same tax, in any order and over any number of
    visits.
 4. If earlier refunds were too generous, I owe back exactly the difference.
@@ -21,6 +22,7 @@
    a basket too complex.
 9. The taxable amounts add up to exactly the kept items' price before tax, and none is negative.
 10. In total I never get back more tax than I paid, and I get all of it if I return everything.
+11. Delivery never changes which promotions apply, or the price and tax of what I keep.
 
 ## Other rules
 - Spending toward a threshold is the shelf price of the kept items, before deals, and has to be
@@ -41,7 +43,10 @@
   with its `refunded`.
 - A `tax_rate` or a `tax` of 0 counts as given, so it needs `tax_paid`. No tax field can be null.
 - A kept item that costs nothing still gives its rate a row in the tax table.
-- If the kept items cost more than was paid, the customer owes back the earlier refunds and no more.
+- `delivery` can't be null.
+- The whole delivery is charged while any unit is kept, even one that costs nothing.
+- If the kept items and their delivery cost more than was paid, the customer owes back the earlier
+  refunds and no more.
 - A promotion that didn't apply at purchase can apply to the kept items, and is shown as "new", but
   only if they'd cost more with just the purchase's promotions and the other new ones that are shown.
   That goes by the final price before tax, which it never changes. If the limit leaves it undecided,
