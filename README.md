@@ -98,6 +98,12 @@ shown, even if one that ties would be taxed less.**
 In a split, each share is rounded down. The leftover cents go one each to the largest fractions, the
 higher rate first on a tie.
 
+**Which equally priced units a multi-buy takes is part of the combination, and doesn't go by their
+rates. That can change the tax,** since step 2 only looks at the units in its sets. Take a 2 for 1 on
+three items at 10.00, two taxed at 5% and one at 20%. The tax is 1.00 if the set has the one at 20%,
+and 2.50 if it doesn't. The same file and kept items always get the same set, but listing the order's
+lines differently can change it.
+
 The total refund is the payment, less the kept items' price with tax, and never below zero. Its tax
 part is `tax_paid` less the kept items' tax, but never below zero or above the total refund. Each visit
 brings the earlier refunds and their tax to those totals. `out/refund examples/taxed.json steak` ends:

@@ -32,6 +32,14 @@ test "at one price, the higher rates are free first over all of a multi-buy's se
   expect taxable(basket, [multi_buy(["a", "b", "c"], 3, pay_for: 2)]) == [0, 1, 5]
 }
 
+test "the units that a multi-buy takes don't go by their rates, which can change the tax" {
+  two_for_one = multi_buy(["a", "b", "c"], 2, pay_for: 1)
+  high_rate_in_set = [taxed(5, "a", 10), taxed(5, "b", 10), taxed(20, "c", 10)]
+  high_rate_left_out = [taxed(20, "c", 10), taxed(5, "a", 10), taxed(5, "b", 10)]
+  expect total_tax(levies_on(price(high_rate_in_set, [copy two_for_one]))) == 1
+  expect total_tax(levies_on(price(high_rate_left_out, [two_for_one]))) == 2.50
+}
+
 // Set by set, the higher rate would get all three cents.
 test "a bundle's saving is split once, over all its sets" {
   basket = [taxed(20, "a", 1, 3), taxed(5, "b", 1, 3)]
