@@ -255,6 +255,33 @@ test "a tax field can't be null" with scenarios {
   })
 }
 
+test "a delivery that isn't an amount exits with 2, and is named" with scenarios {
+  with_sale(plain_sale, () => {
+    start = `"order": [], "paid": 9, "delivery": `
+    expect_rejected(
+      start + each("-0.01", "1000000000000.01"),
+      `"delivery": must be 0 to 1000000000000`,
+    )
+    expect_rejected(start + "6.951", `"delivery": must have at most 2 digits after the point`)
+    expect_rejected(start + "null", `"delivery": is null`)
+    expect_rejected(start + `"free"`, `"delivery": must be a number`)
+  })
+}
+
+test "the delivery and the tax can make up the whole payment, but no more" with scenarios {
+  with_sale(plain_sale, () => {
+    untaxed = `"order": [], "paid": 9, "delivery": `
+    taxed = lamp_at("8") + `, "tax_paid": 4, "delivery": `
+    expect run_command("-", input: "\{{untaxed}9}").exit_code == 0
+    expect run_command("-", input: "\{{taxed}50}").exit_code == 0
+
+    message = `"delivery" and any "tax_paid" can't add up to more than "paid"`
+    expect_rejected(untaxed + "9.01", message)
+    expect_rejected(taxed + "50.01", message)
+    expect_rejected(lamp_at("8") + `, "tax_paid": 54.01, "delivery": 0`, message)
+  })
+}
+
 test "the printed entry, once it's added to the file, leaves nothing to settle" with scenarios {
   with_sale(second_visit, () => {
     entry = run_command("sale.json socks").stdout.lines().last() else panic("there's a statement")

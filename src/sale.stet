@@ -8,6 +8,7 @@ pub data Sale {
   order: Order,
   paid: Amount,
   tax_paid: Amount? = none,  // the part of `paid` that was tax, if the sale is taxed
+  delivery: Amount? = none,  // the part of `paid` that was for delivery
   promotions: List<Promotion> = [],
   returns: Visits = [],
 }
@@ -17,6 +18,8 @@ pub data Sale {
     `"tax_paid" is needed, since an earlier visit has "tax"`,
     tax_paid is none or order.any(line => line.tax_rate is not none),
     `"tax_paid" needs a line that has a "tax_rate"`,
+    delivery is none or (delivery else 0) + (tax_paid else 0) <= paid,
+    `"delivery" and any "tax_paid" can't add up to more than "paid"`,
     (tax_paid else 0) <= paid,
     `"tax_paid" can't be more than "paid"`
 
