@@ -12,6 +12,7 @@ pub type Settlement {
   pub readonly kept: List<Line>,
   pub readonly pricing: Pricing,       // of what's kept
   pub readonly at_purchase: Pricing?,  // of the whole order, unless that's too complex to price
+  pub readonly delivery: Amount?,      // that's charged, if the sale has one
   pub readonly total_refund: Amount,   // over all visits, including this one
   pub readonly refunded_earlier: Amount,
   pub readonly refund_now: Refund,  // negative if the customer owes money back
@@ -62,14 +63,26 @@ pub fn settle(sale: Sale, returning: [Item], limit: Int = max_steps) -> Settleme
       ) returns _)
   }
 
-  // The total refund is the payment less the price of what's kept, or nothing if that costs more.
+  // The total refund is the payment less the price of what's kept and the delivery that's charged,
+  // or nothing if those cost more.
   claim if succeeds {
     result.kept == kept_lines(sale.order, all_returned(sale, returning))
       and price(result.kept, sale.promotions, limit) returns cheapest
       and result.pricing.total == cheapest.total
       and (result.pricing == cheapest
         or is_priced_under_some(result.pricing, result.kept, sale.promotions))
-      and result.total_refund == max(sale.paid - result.kept_price(), 0)
+      and result.total_refund == max(sale.paid - result.kept_price() - (result.delivery else 0), 0)
+  }
+
+  // The whole delivery is charged until everything is back, and then none of it is.
+  claim if succeeds {
+    if sale.delivery is some(delivery) {
+      result.delivery is some(charged)
+        and charged
+          == if is_all_back(sale.order, all_returned(sale, returning)) { 0 } else { delivery }
+    } else {
+      result.delivery is none
+    }
   }
 
   // Its tax part is the tax that was paid less the tax on what's kept, as far as the refund goes.
@@ -131,6 +144,12 @@ pub fn settle(sale: Sale, returning: [Item], limit: Int = max_steps) -> Settleme
     succeeds and sale.returns.sum(visit => visit.refunded) + result.refund_now == sale.paid
   }
 
+  // A customer who still holds something never ends up with their delivery money back.
+  claim if succeeds and not is_all_back(sale.order, all_returned(sale, returning)) {
+    sale.returns.sum(visit => visit.refunded) + result.refund_now
+      <= sale.paid - (sale.delivery else 0)
+  }
+
   // Nobody ends up with more tax back than they paid, and a full return gives back all of it.
   claim if succeeds and sale.tax_paid is some(tax_paid) {
     result.tax is some(tax)
@@ -150,18 +169,26 @@ pub fn settle(sale: Sale, returning: [Item], limit: Int = max_steps) -> Settleme
   }
 
   levies = if sale.tax_paid is none { List<Levy>() } else { levies_on(pricing) }
-  total_refund: Amount = max(sale.paid - pricing.total - total_tax(levies), 0)
+  delivery = delivery_charged(sale, kept)
+  total_refund: Amount = max(sale.paid - pricing.total - total_tax(levies) - (delivery else 0), 0)
   tax = tax_part(sale, levies, at_purchase, total_refund)
   refunded_earlier = net_refund(sale.returns) else panic("Visits has this as its rule")
   Settlement {
     kept,
     pricing,
     at_purchase,
+    delivery,
     total_refund,
     refunded_earlier,
     refund_now: total_refund - refunded_earlier,
     tax,
   }
+}
+
+// Delivery is charged along with the kept items, so a full return still gives back every cent.
+fn delivery_charged(sale: Sale, kept: [Line]) -> Amount? {
+  delivery = try sale.delivery
+  if kept.any(line => line.quantity > 0) { delivery } else { 0 }
 }
 
 fn tax_part(
@@ -210,6 +237,19 @@ pub proof fn only_the_items_matter(a: Sale, last_of_a: [Item], b: Sale, last_of_
   claim if settle(a, last_of_a) returns first and settle(b, last_of_b) returns second {
     first.total_refund == second.total_refund
       and first.tax?.total_refund == second.tax?.total_refund
+  }
+}
+
+// Two sales that differ only in their delivery get the same promotions, price and tax.
+pub proof fn delivery_changes_no_price(a: Sale, b: Sale, returning: [Item]) {
+  require b == Sale { ..a, delivery: b.delivery }
+
+  claim (settle(a, returning) returns _) == (settle(b, returning) returns _)
+  claim if settle(a, returning) returns first and settle(b, returning) returns second {
+    first.pricing == second.pricing
+      and first.at_purchase == second.at_purchase
+      and first.tax?.levies == second.tax?.levies
+      and first.kept_price() == second.kept_price()
   }
 }
 

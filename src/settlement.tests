@@ -125,3 +125,36 @@ test "in any order, the same returns end at the same total and the same tax" (se
     expect net_tax(sale.returns) == tax_paid
   }
 }
+
+test "the delivery is charged until the last item comes back" {
+  var sale = Sale { ..three_shirts(66.95), delivery: 6.95 }
+  expect settle(sale, []).refund_now == 0
+  expect settle(sale, [shirt, shirt]).refund_now == 40
+  expect settle(sale, [shirt, shirt, shirt]).refund_now == 66.95
+
+  sale.returns = [Visit { items: [shirt, shirt], refunded: 40 }]
+  expect settle(sale, [shirt]).refund_now == 26.95
+}
+
+test "keeping only an item that costs nothing still keeps the delivery charged" {
+  sale = Sale { order: [line("shirt", 20), line("sticker", 0)], paid: 25, delivery: 5 }
+  expect settle(sale, [shirt]).refund_now == 20
+}
+
+test "an order with no units has nothing to charge a delivery with" {
+  order = each(List<Line>(), [line("shirt", 20, 0)])
+  expect settle(Sale { order, paid: 5, delivery: 5 }, []).refund_now == 5
+}
+
+test "the tax part stops at the total refund that the delivery leaves" {
+  expect refund_and_tax(Sale { ..lamp_and_bulb(69.80, 4.80), delivery: 5 }, "bulb") == (10.80, 0.80)
+  expect refund_and_tax(Sale { ..lamp_and_bulb(59.50, 4.80), delivery: 5 }, "bulb") == (0.50, 0.50)
+  expect refund_and_tax(Sale { ..lamp_and_bulb(58, 4.80), delivery: 5 }, "bulb") == (0, 0)
+}
+
+test "the largest delivery and prices are settled exactly" {
+  order = [taxed(100, "yacht", 999_999_999_999), taxed(100, "rope", 1)]
+  sale = Sale { order, paid: 1_000_000_000_000, tax_paid: 0, delivery: 1_000_000_000_000 }
+  expect refund_and_tax(sale, "rope") == (0, 0)
+  expect settle(sale, [Item { sku: "rope" }, Item { sku: "yacht" }]).refund_now == sale.paid
+}
