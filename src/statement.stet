@@ -190,32 +190,41 @@ fn taxed_totals(sale: Sale, settlement: Settlement, tax: TaxPart) -> Text {
   // The last row goes by the whole refund, and its tax is negative if that moves the other way.
   spec due = settlement.total_refund
   spec earlier = settlement.refunded_earlier
-  claim result == unicode.format_table(
-    [
-      ["Totals:", "With tax", "Of which tax"],
-      ["Paid", "{sale.paid}", "{tax.paid}"],
-      ["Price of kept items", "{settlement.kept_price()}", "{total_tax(tax.levies)}"],
-      ["Total refund", "{due}", "{tax.total_refund}"],
-      ["Refunded earlier", "{earlier}", "{tax.refunded_earlier}"],
-      if earlier > due {
-        ["CUSTOMER OWES BACK", "{earlier - due}", "{tax.refunded_earlier - tax.total_refund}"]
-      } else {
-        ["REFUND NOW", "{due - earlier}", "{tax.total_refund - tax.refunded_earlier}"]
-      },
-    ],
-    [:left, :right, :right],
-  )
+  claim result
+    == unicode.format_table(
+      [
+        ["Totals:", "With tax", "Of which tax"],
+        ["Paid", "{sale.paid}", "{tax.paid}"],
+        ["Price of kept items", "{settlement.kept_price()}", "{total_tax(tax.levies)}"],
+      ]
+        + (if settlement.delivery is some(charged) {
+          [["Delivery", "{charged}", "0.00"]]
+        } else {
+          []
+        })
+        + [
+          ["Total refund", "{due}", "{tax.total_refund}"],
+          ["Refunded earlier", "{earlier}", "{tax.refunded_earlier}"],
+          if earlier > due {
+            ["CUSTOMER OWES BACK", "{earlier - due}", "{tax.refunded_earlier - tax.total_refund}"]
+          } else {
+            ["REFUND NOW", "{due - earlier}", "{tax.total_refund - tax.refunded_earlier}"]
+          },
+        ],
+      [:left, :right, :right],
+    )
 
   tax_now: Money = if settlement.refund_now < 0 { -tax.refund_now } else { tax.refund_now }
-  rows: List<List<Text>> = [
+  var rows: List<List<Text>> = [
     ["Totals:", "With tax", "Of which tax"],
     ["Paid", "{sale.paid}", "{tax.paid}"],
     ["Price of kept items", "{settlement.kept_price()}", "{total_tax(tax.levies)}"],
-    ["Total refund", "{settlement.total_refund}", "{tax.total_refund}"],
-    ["Refunded earlier", "{settlement.refunded_earlier}", "{tax.refunded_earlier}"],
-    [last_label(settlement), "{settlement.refund_now.abs()}", "{tax_now}"],
   ]
 
+  if settlement.delivery is some(delivery) { rows.push(["Delivery", "{delivery}", "0.00"]) }
+  rows.push(["Total refund", "{settlement.total_refund}", "{tax.total_refund}"])
+  rows.push(["Refunded earlier", "{settlement.refunded_earlier}", "{tax.refunded_earlier}"])
+  rows.push([last_label(settlement), "{settlement.refund_now.abs()}", "{tax_now}"])
   unicode.format_table(rows, [:left, :right, :right])
 }
 
@@ -223,29 +232,31 @@ fn untaxed_totals(sale: Sale, settlement: Settlement) -> Text {
   // The customer is told that they owe money just when they've had too much back, and by how much.
   spec due = settlement.total_refund
   spec earlier = settlement.refunded_earlier
-  claim result == unicode.format_table(
-    [
-      ["Paid", "{sale.paid}"],
-      ["Price of kept items", "{settlement.pricing.total}"],
-      ["Total refund", "{due}"],
-      ["Refunded earlier", "{earlier}"],
-      if earlier > due {
-        ["CUSTOMER OWES BACK", "{earlier - due}"]
-      } else {
-        ["REFUND NOW", "{due - earlier}"]
-      },
-    ],
-    [:left, :right],
-  )
+  claim result
+    == unicode.format_table(
+      [["Paid", "{sale.paid}"], ["Price of kept items", "{settlement.pricing.total}"]]
+        + (if settlement.delivery is some(charged) { [["Delivery", "{charged}"]] } else { [] })
+        + [
+          ["Total refund", "{due}"],
+          ["Refunded earlier", "{earlier}"],
+          if earlier > due {
+            ["CUSTOMER OWES BACK", "{earlier - due}"]
+          } else {
+            ["REFUND NOW", "{due - earlier}"]
+          },
+        ],
+      [:left, :right],
+    )
 
-  rows: List<List<Text>> = [
+  var rows: List<List<Text>> = [
     ["Paid", "{sale.paid}"],
     ["Price of kept items", "{settlement.pricing.total}"],
-    ["Total refund", "{settlement.total_refund}"],
-    ["Refunded earlier", "{settlement.refunded_earlier}"],
-    [last_label(settlement), "{settlement.refund_now.abs()}"],
   ]
 
+  if settlement.delivery is some(delivery) { rows.push(["Delivery", "{delivery}"]) }
+  rows.push(["Total refund", "{settlement.total_refund}"])
+  rows.push(["Refunded earlier", "{settlement.refunded_earlier}"])
+  rows.push([last_label(settlement), "{settlement.refund_now.abs()}"])
   unicode.format_table(rows, [:left, :right])
 }
 
@@ -258,9 +269,9 @@ fn remarks_section(sale: Sale, settlement: Settlement) -> Text {
   var remarks = ""
   match settlement.at_purchase {
     some(whole) => {
-      with_tax = whole.total + (settlement.tax?.at_purchase else 0)
-      if sale.paid != with_tax {
-        remarks.add("Note: the whole order prices at {with_tax}, but {sale.paid} was paid.\n")
+      in_all = whole.total + (settlement.tax?.at_purchase else 0) + (sale.delivery else 0)
+      if sale.paid != in_all {
+        remarks.add("Note: the whole order prices at {in_all}, but {sale.paid} was paid.\n")
       }
     }
     none => remarks.add(
@@ -272,7 +283,7 @@ fn remarks_section(sale: Sale, settlement: Settlement) -> Text {
     remarks.add("Note: the whole order's tax comes to {due}, but {tax.paid} was charged.\n")
   }
 
-  if settlement.kept_price() > sale.paid {
+  if settlement.kept_price() + (settlement.delivery else 0) > sale.paid {
     remarks.add(
       "Note: the kept items cost more than was paid, so the total refund stops at 0.00.\n"
     )
