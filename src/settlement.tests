@@ -116,13 +116,16 @@ test "in any order, the same returns end at the same total and the same tax" (se
   var units = order.flat_map(each => List.filled(each.quantity, Item { sku: each.sku }))
   rng.shuffle(edit units)
   the_rest = units.split_off(rng.between(0, units.size))
-  at_once = settle(Sale { order, paid, tax_paid, promotions }, units)
-  for _ in 0..3 {
-    var sale = Sale { order, paid, tax_paid, promotions }
-    expect return_over_visits(edit sale, units, edit rng) == at_once.total_refund
-    expect net_tax(sale.returns) == at_once.tax?.total_refund
-    expect return_over_visits(edit sale, the_rest, edit rng) == paid
-    expect net_tax(sale.returns) == tax_paid
+  deliveries: List<Amount?> = [none, Money.units(rng.between(0, (paid - tax_paid).units))]
+  for delivery in deliveries {
+    at_once = settle(Sale { order, paid, tax_paid, delivery, promotions }, units)
+    for _ in 0..3 {
+      var sale = Sale { order, paid, tax_paid, delivery, promotions }
+      expect return_over_visits(edit sale, units, edit rng) == at_once.total_refund
+      expect net_tax(sale.returns) == at_once.tax?.total_refund
+      expect return_over_visits(edit sale, the_rest, edit rng) == paid
+      expect net_tax(sale.returns) == tax_paid
+    }
   }
 }
 

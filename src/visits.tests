@@ -20,6 +20,7 @@ data SaleFile {
   order: List<Line>,
   paid: Money,
   tax_paid: Money? = none,
+  delivery: Money? = none,
   promotions: List<Promotion>,
   entries: List<Text>,
 }
@@ -31,12 +32,25 @@ fn SaleFile.text(self) -> Text {
   })
 
   tax_paid = @tax_paid.map(tax => " \"tax_paid\": {tax},") else ""
+  delivery = @delivery.map(charge => " \"delivery\": {charge},") else ""
   offers =
     List.filled_by(@promotions.size, at => "\{\"name\": \"#{at}\", {terms_of(@promotions[at])}}")
   """
-    \{"order": [{lines.join(",")}], "paid": {@paid},{tax_paid}
+    \{"order": [{lines.join(",")}], "paid": {@paid},{tax_paid}{delivery}
      "promotions": [{offers.join(",")}], "returns": [{@entries.join(",")}]}
     """
+}
+
+// The delivery is usually added to the payment. Otherwise it takes up some or all of the payment,
+// which leaves the items underpaid.
+fn SaleFile.add_random_delivery(edit self, edit rng: random.Rng) {
+  charge = if rng.chance(0.1) { Money(0) } else { Money.units(rng.below(1500)) }
+  if rng.chance(0.7) { @paid += charge }
+  @delivery = min(charge, @paid - (@tax_paid else 0))
+}
+
+fn SaleFile.delivery_on(self, kept: [Line]) -> Money {
+  if kept.sum(line => line.quantity) == 0 { 0 } else { @delivery else 0 }
 }
 
 fn terms_of(promotion: Promotion) -> Text {
@@ -141,8 +155,9 @@ fn visit(edit sale: SaleFile, edit kept: List<Line>, edit held: Money, edit rng:
   expect_deals(sections[1], sale, kept)
 
   price = model.cheapest_price(kept, sale.promotions)
-  due = max(sale.paid - price, 0)
-  expect sections[2] == [
+  delivery = sale.delivery_on(kept)
+  due = max(sale.paid - price - delivery, 0)
+  var totals: List<Text> = [
     "Paid {sale.paid}",
     "Price of kept items {price}",
     "Total refund {due}",
@@ -150,9 +165,12 @@ fn visit(edit sale: SaleFile, edit kept: List<Line>, edit held: Money, edit rng:
     if held > due { "CUSTOMER OWES BACK {held - due}" } else { "REFUND NOW {due - held}" },
   ]
 
+  if sale.delivery is not none { totals.insert(2, "Delivery {delivery}") }
+  expect sections[2] == totals
+
   expect run.stdout.contains("Note: the whole order")
-    == (sale.paid != model.cheapest_price(sale.order, sale.promotions))
-  expect run.stdout.contains("Note: the kept items cost more") == (price > sale.paid)
+    == (sale.paid != model.cheapest_price(sale.order, sale.promotions) + (sale.delivery else 0))
+  expect run.stdout.contains("Note: the kept items cost more") == (price + delivery > sale.paid)
   expect run.stdout.contains("Note: the earlier refunds") == (held > due)
 
   has_entry = arguments != "-" or held != due
@@ -180,9 +198,13 @@ test "every statement on the way to a full return agrees with the model" (seed: 
   }
 
   scenarios.run(main.main, autostart: false, () => {
-    var sale = SaleFile { order, paid, promotions, entries: [] }, kept = copy order, held: Money = 0
-    while kept.any(line => line.quantity > 0) { visit(edit sale, edit kept, edit held, edit rng) }
-    visit(edit sale, edit kept, edit held, edit rng)
+    for is_delivered in [false, true] {
+      var sale = SaleFile { order, paid, promotions, entries: [] }
+      var kept = copy order, held: Money = 0
+      if is_delivered { sale.add_random_delivery(edit rng) }
+      while kept.any(line => line.quantity > 0) { visit(edit sale, edit kept, edit held, edit rng) }
+      visit(edit sale, edit kept, edit held, edit rng)
+    }
   })
 }
 
@@ -217,9 +239,10 @@ fn taxed_visit(edit sale: SaleFile, edit kept: List<Line>, edit held: Held, edit
   tax_paid = sale.tax_paid else panic("the sale is taxed")
   tax = tax_for(sale, kept)
   price = model.cheapest_price(kept, sale.promotions) + tax
-  money_due = max(sale.paid - price, 0)
+  delivery = sale.delivery_on(kept)
+  money_due = max(sale.paid - price - delivery, 0)
   due = Held { money: money_due, tax: min(max(tax_paid - tax, 0), money_due) }
-  expect sections[3] == [
+  var totals: List<Text> = [
     "Totals: With tax Of which tax",
     "Paid {sale.paid} {tax_paid}",
     "Price of kept items {price} {tax}",
@@ -232,8 +255,11 @@ fn taxed_visit(edit sale: SaleFile, edit kept: List<Line>, edit held: Held, edit
     },
   ]
 
+  if sale.delivery is not none { totals.insert(3, "Delivery {delivery} 0.00") }
+  expect sections[3] == totals
+
   whole_tax = tax_for(sale, sale.order)
-  whole = model.cheapest_price(sale.order, sale.promotions) + whole_tax
+  whole = model.cheapest_price(sale.order, sale.promotions) + whole_tax + (sale.delivery else 0)
   var notes = List<Text>()
   if whole != sale.paid {
     notes.push("Note: the whole order prices at {whole}, but {sale.paid} was paid.")
@@ -244,7 +270,7 @@ fn taxed_visit(edit sale: SaleFile, edit kept: List<Line>, edit held: Held, edit
   }
 
   expect sections.flat_map(section => section).filter(line => line.contains("whole order")) == notes
-  expect run.stdout.contains("Note: the kept items cost more") == (price > sale.paid)
+  expect run.stdout.contains("Note: the kept items cost more") == (price + delivery > sale.paid)
   expect run.stdout.contains("Note: the earlier refunds") == (held.money > due.money)
 
   has_entry = arguments != "-" or held != due
@@ -265,19 +291,22 @@ test "every statement of a taxed sale agrees with the models" (seed: u64) with s
   untaxed = model.random_order(edit rng)
   order = tax_model.with_random_rates(untaxed, edit rng)
   promotions = model.random_promotions(edit rng)
-  var sale = SaleFile { order, paid: 0, promotions, entries: [] }
-  tax_paid = if rng.chance(0.7) { tax_for(sale, order) } else { Money.units(rng.below(1000)) }
-  sale.tax_paid = tax_paid
-  sale.paid = tax_paid
+  var in_store = SaleFile { order, paid: 0, promotions, entries: [] }
+  tax_paid = if rng.chance(0.7) { tax_for(in_store, order) } else { Money.units(rng.below(1000)) }
+  in_store.tax_paid = tax_paid
+  in_store.paid = tax_paid
     + if rng.chance(0.7) { model.cheapest_price(order, promotions) } else { Money(rng.below(50)) }
 
   scenarios.run(main.main, autostart: false, () => {
-    var kept = copy order, held = Held {}
-    while kept.any(line => line.quantity > 0) {
+    for is_delivered in [false, true] {
+      var sale = copy in_store, kept = copy order, held = Held {}
+      if is_delivered { sale.add_random_delivery(edit rng) }
+      while kept.any(line => line.quantity > 0) {
+        taxed_visit(edit sale, edit kept, edit held, edit rng)
+      }
+
       taxed_visit(edit sale, edit kept, edit held, edit rng)
     }
-
-    taxed_visit(edit sale, edit kept, edit held, edit rng)
   })
 }
 
