@@ -2,7 +2,7 @@
 
 Works out the refund for a partial return. It finds the cheapest price of the kept items under the
 original promotions, refunds the rest of the payment, and shows which deals survived. Sales tax is
-refunded with the items that it was charged on.
+refunded with the items that it was charged on, and a delivery charge only when everything is back.
 
     stet release -o out/refund                    # builds it
     out/refund examples/shirts.json shirt         # the third shirt was free, so 0.00
@@ -47,13 +47,15 @@ a customer can ask before deciding.
 ## The sale file
 
 It's JSON, and [examples/second-visit.json](examples/second-visit.json) has one of everything but
-tax, which is in [examples/taxed.json](examples/taxed.json).
+tax and delivery, which are in [examples/taxed.json](examples/taxed.json) and
+[examples/delivered.json](examples/delivered.json).
 
 | Field | What it holds |
 |-|-|
 | `order` | A line for each product: `sku`, the shelf `price` of one before tax, `quantity`, and an optional `tax_rate` |
 | `paid` | The payment |
 | `tax_paid` | Optional. The part of `paid` that was tax. A sale that has it is taxed |
+| `delivery` | Optional. The part of `paid` that was for delivery. It and any `tax_paid` can't add up to more than `paid` |
 | `promotions` | Optional. Those in force at purchase, each with a `type`, a `name` and the fields below |
 | `returns` | Optional. Each earlier visit's `items` (`sku` and `quantity`), and what was really `refunded`, which is negative if the customer paid money back. `tax` is the part of that which was tax. It can be negative too, and is 0.00 if it's left out |
 
@@ -104,9 +106,10 @@ three items at 10.00, two taxed at 5% and one at 20%. The tax is 1.00 if the set
 and 2.50 if it doesn't. The same file and kept items always get the same set, but listing the order's
 lines differently can change it.
 
-The total refund is the payment, less the kept items' price with tax, and never below zero. Its tax
-part is `tax_paid` less the kept items' tax, but never below zero or above the total refund. Each visit
-brings the earlier refunds and their tax to those totals. `out/refund examples/taxed.json steak` ends:
+The total refund is the payment, less the kept items' price with tax, less any delivery that's
+charged, and never below zero. Its tax part is `tax_paid` less the kept items' tax, but never below
+zero or above the total refund. Each visit brings the earlier refunds and their tax to those totals.
+`out/refund examples/taxed.json steak` ends:
 
     Tax:   Taxable   Tax
       10%    80.00  8.00
@@ -124,6 +127,26 @@ brings the earlier refunds and their tax to those totals. `out/refund examples/t
 In the last row, tax is negative if it moves against the label. Here the grill has lost its share of a
 bundle's saving, so more tax is due on it. The notes go by prices with tax, and one says if the whole
 order's tax isn't `tax_paid`. The entry to add always has `tax`, and is also shown when only tax is due.
+
+## Delivery
+
+Delivery is charged along with the kept items: **all of it while anything is kept, and none once
+everything is back,** so a full return still gives back every cent. It isn't taxed or discounted, and
+doesn't count toward a threshold.
+
+If the file has `delivery`, even 0.00, the totals have a row for the delivery that's charged.
+`out/refund examples/delivered.json socks` shows:
+
+    Paid                 51.95
+    Price of kept items  40.00
+    Delivery              6.95
+    Total refund          5.00
+    Refunded earlier      0.00
+    REFUND NOW            5.00
+
+In a taxed sale, the row's tax is 0.00. The notes count the delivery in what the whole order and the
+kept items cost. If an earlier visit refunded it by mistake, and something is still kept, it comes out
+of this visit's refund or is owed back.
 
 ## The limit
 
@@ -164,8 +187,8 @@ visits were measured by hand:
 isn't proved.
 
 *The refund*
-- The total refund is the payment less the price found for the kept items, with any tax, and is never
-  below zero or above the payment.
+- The total refund is the payment less the price found for the kept items, with any tax, less any
+  delivery that's charged, and is never below zero or above the payment.
 - This visit's refund, or the money owed back, brings the earlier refunds to exactly that total.
   Once the visit is recorded, nothing more is due.
 - Returning everything gives back every cent, however hard the order is to price.
@@ -197,12 +220,20 @@ isn't proved.
   more is due.
 - In total, nobody gets back more tax than they paid, and returning everything gives back all of it.
 
+*The delivery*
+- All of it is charged until everything is back, and then none of it is.
+- While the customer keeps anything, a visit leaves their refunds at no more than the payment less the
+  delivery.
+- It never changes which promotions apply, the price and tax of the kept items, or whether they can be
+  priced.
+
 *The statement*
 - What's printed is one statement, for the sale that was read and the items that were typed. A
   return that's refused, or too complex to price, prints none.
 - An item that's typed as one of the order's skus is never taken for another product.
-- Its five totals, and a taxed sale's column of tax, are the settlement's. It says "CUSTOMER OWES BACK"
-  exactly when the earlier refunds come to more than the total, and gives the difference.
+- Its totals, and a taxed sale's column of tax, are the settlement's. There's a "Delivery" row exactly
+  when the sale has a `delivery`. It says "CUSTOMER OWES BACK" exactly when the earlier refunds come to
+  more than the total, and gives the difference.
 - Each promotion that applied at purchase or applies now has one row, with its times, its savings
   and the outcome that follows from those times. If the whole order can't be priced, each one that
   applies now has a row, with `?` for the outcome and the purchase.
@@ -230,6 +261,6 @@ twice. The check is proved to test exactly that, and the program panics if the s
   and a cent at a time, and takes only the combination from the real code. On random sales that are
   full of ties, rates are also tested to change neither the combination nor the steps.
 - Reading the file and the command line, the exit codes, the list of kept items, the notes, the
-  promotions' names, the deals' headings and layout, and the table of rates. Random sales, taxed and
-  not, go through the command a visit at a time, and each statement is read back and compared with the
-  brute-force pricer and the model of the tax.
+  promotions' names, the deals' headings and layout, and the table of rates. Random sales, with and
+  without tax and delivery, go through the command a visit at a time, and each statement is read back
+  and compared with the brute-force pricer and the model of the tax.

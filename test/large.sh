@@ -80,3 +80,9 @@ expect_refund '10189910.00  *1189910.00'
 # The higher half of the rates are free, which leaves 405,045.00 of tax.
 many_rates '"type": "multi_buy", "buy": 2, "pay_for": 1, '"$skus"
 expect_refund '10594955.00  *1594955.00'
+
+# A delivery comes out of that refund, and not out of its tax, until everything is back.
+sed 's/"paid"/"delivery": 955, &/' sale.json > delivered.json
+mv delivered.json sale.json
+expect_refund '10594000.00  *1594955.00'
+expect_refund '20000000.00  *2000000.00' $(seq 18000)
