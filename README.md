@@ -192,28 +192,29 @@ isn't proved.
 - This visit's refund, or the money owed back, brings the earlier refunds to exactly that total.
   Once the visit is recorded, nothing more is due.
 - Returning everything gives back every cent, however hard the order is to price.
-- The same returns end at the same total and the same tax, in any order and over any number of visits.
+- The same returns end at the same total and the same tax, in any order and over any number of visits,
+  as long as the rest of the file stays the same, including the order of its lines.
 - A file is only accepted if its earlier returns are possible by themselves.
 - Once the file and the items have been read, a return is refused as not held exactly when, counting
   earlier visits, it has an item that wasn't bought or more of one than was bought.
-- Any other visit is settled unless the search gives up on the kept items. The whole order and the
-  ties never stop it.
+- Any other visit is settled unless the search for the cheapest price gives up on the kept items. A
+  hard whole order or an undecided tie never stops it. That the search seldom gives up is only tested.
 
 *The price before tax*
-- It's the shelf price, less just what the units that the search gave to each deal earn under that
-  promotion's terms, less the largest threshold discount. [src/rules.stet](src/rules.stet) states
-  those terms. A multi-buy's units form sets from the dearest down.
+- The search chooses which units go to each deal. The price is then the shelf price, less what those
+  units save under each deal's terms, less the largest threshold discount.
+  [src/rules.stet](src/rules.stet) states the terms. A multi-buy's units form sets from the dearest down.
 - Each saving belongs to a promotion that the items earn, no promotion is counted twice, and the
   savings add up to the difference from the shelf price.
 - A threshold discount needs spending above its threshold. An amount off is then taken in full, or
   as far as zero, and a percentage is rounded in the customer's favor by less than a cent.
 - Saving more by deals never raises the price after a threshold discount.
-- Favoring the purchase doesn't change it. If the search reaches the same price with just the
-  purchase's promotions, within the steps that are left, no other is shown.
+- Settling a tie never changes the price before tax. If the search reaches that price with just the
+  purchase's promotions, within the steps that are left, no other promotion is shown.
 
 *The tax*
-- The taxable amounts add up to exactly the kept items' price before tax, and none is negative. How
-  they're shared among the rates is only tested.
+- The taxable amounts add up to exactly the kept items' price before tax, and none is negative.
+  **That each item is taxed at its own rate is only tested,** and so is adding up the rates' tax.
 - No rate is listed twice, and each one's tax is rounded to the nearest cent, with a half going up.
 - The refund's tax part is `tax_paid` less the kept items' tax, but never below zero or above the
   total refund. This visit brings the earlier tax to exactly that, and once the visit is recorded, no
@@ -228,12 +229,12 @@ isn't proved.
   priced.
 
 *The statement*
-- What's printed is one statement, for the sale that was read and the items that were typed. A
-  return that's refused, or too complex to price, prints none.
+- What's printed is one statement, for the sale and the items as they were read. A return that's
+  refused, or too complex to price, prints none.
 - An item that's typed as one of the order's skus is never taken for another product.
-- Its totals, and a taxed sale's column of tax, are the settlement's. There's a "Delivery" row exactly
-  when the sale has a `delivery`. It says "CUSTOMER OWES BACK" exactly when the earlier refunds come to
-  more than the total, and gives the difference.
+- The totals, and a taxed sale's column of tax, show the amounts described above. There's a "Delivery"
+  row exactly when the sale has a `delivery`. The last row says "CUSTOMER OWES BACK" exactly when the
+  earlier refunds come to more than the total, and gives the difference.
 - Each promotion that applied at purchase or applies now has one row, with its times, its savings
   and the outcome that follows from those times. If the whole order can't be priced, each one that
   applies now has a row, with `?` for the outcome and the purchase.
@@ -257,9 +258,10 @@ twice. The check is proved to test exactly that, and the program panics if the s
   the search.
 - That each of several "new" deals is needed for the price, which is compared with the brute-force
   pricer on random sales that are full of ties.
-- Which rates each saving comes off. On random baskets, that's compared with a model that goes a unit
-  and a cent at a time, and takes only the combination from the real code. On random sales that are
-  full of ties, rates are also tested to change neither the combination nor the steps.
+- How much is taxable at each rate, including which rates each saving comes off. On random baskets,
+  that's compared with a model that goes a unit and a cent at a time, and takes only the combination
+  from the real code. On random sales that are full of ties, rates are also tested to change neither
+  the combination nor the steps.
 - Reading the file and the command line, the exit codes, the list of kept items, the notes, the
   promotions' names, the deals' headings and layout, and the table of rates. Random sales, with and
   without tax and delivery, go through the command a visit at a time, and each statement is read back
