@@ -3,8 +3,7 @@ import ./budget { TooComplex }
 import ./bulk_model { PriceList }
 import ./model
 import ./money { Money }
-import ./order { Sku }
-import ./samples { amount_off, any_of, bundle, line, multi_buy, percent_off }
+import ./samples { amount_off, any_of, bundle, deal_for, line, multi_buy, percent_off }
 
 test "only the best threshold discount applies" {
   promotions = [amount_off(10, above: 50), percent_off(10, above: 80), amount_off(50, above: 500)]
@@ -125,20 +124,6 @@ test "the better deal gives up a set if that lets its rival save more" {
 test "a weaker deal can need all but one unit of a batch that suits both" {
   promotions = [multi_buy(["a"], 3, pay_for: 2), bundle(22, [any_of(["a", "b"], 3)])]
   expect price([line("a", 10, 5), line("b", 9)], promotions).total == 20 + 22
-}
-
-fn prefixed(prefix: Str, skus: [Sku]) -> List<Sku> { skus.map(sku => "{prefix}{sku}") }
-
-// The same deal for the products whose skus have this prefix, or none for a threshold discount.
-fn deal_for(prefix: Str, promotion: Promotion) -> Promotion? {
-  match promotion {
-    :multi_buy(offer) => multi_buy(prefixed(prefix, offer.skus), offer.buy, offer.pay_for)
-    :bundle(offer) => bundle(
-      offer.price,
-      offer.parts.map(part => any_of(prefixed(prefix, part.skus), part.quantity)),
-    )
-    :amount_off(_) | :percent_off(_) => none
-  }
 }
 
 // Neither model can price 50 products, but departments that share no deal can be priced one by one.

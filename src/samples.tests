@@ -30,3 +30,17 @@ pub fn amount_off(amount: Amount, above: Amount) -> Promotion {
 pub fn percent_off(percent: Percent, above: Amount) -> Promotion {
   :percent_off(PercentOff { name: "{percent}% off", above, percent })
 }
+
+fn prefixed(prefix: Str, skus: [Sku]) -> List<Sku> { skus.map(sku => "{prefix}{sku}") }
+
+// The same deal for the products whose skus have this prefix, or none for a threshold discount.
+pub fn deal_for(prefix: Str, promotion: Promotion) -> Promotion? {
+  match promotion {
+    :multi_buy(offer) => multi_buy(prefixed(prefix, offer.skus), offer.buy, offer.pay_for)
+    :bundle(offer) => bundle(
+      offer.price,
+      offer.parts.map(part => any_of(prefixed(prefix, part.skus), part.quantity)),
+    )
+    :amount_off(_) | :percent_off(_) => none
+  }
+}

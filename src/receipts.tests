@@ -1,0 +1,83 @@
+// Receipts that are put together from sections, each of which is compared with itself alone.
+import random
+import ./money { Money }
+import ./order { Line, Sku }
+import ./pricing { Pricing, price }
+import ./promotions { Promotion }
+import ./samples { any_of, bundle, deal_for, line, multi_buy }
+
+// Some products and their deals: one section, or a receipt with several.
+data Goods { order: List<Line>, deals: List<Promotion> }
+
+fn Goods.renamed(self, prefix: Str) -> Goods {
+  Goods {
+    order: @order.map(each => Line { ..each, sku: "{prefix}{each.sku}" }),
+    deals: @deals.filter_map(deal => deal_for(prefix, deal)),
+  }
+}
+
+// With only two prices, there are often several cheapest combinations.
+fn random_section(edit rng: random.Rng, most_each: Int) -> Goods {
+  order = List.filled_by(rng.between(2, 4), at => {
+    line("p{at}", Money(5 * rng.between(1, 2)), rng.between(most_each.ceil_div(3), most_each))
+  })
+
+  Goods { order, deals: List.filled_by(rng.between(1, 4), _ => random_deal(edit rng, order)) }
+}
+
+fn random_deal(edit rng: random.Rng, order: [Line]) -> Promotion {
+  if rng.chance(0.4) {
+    buy = rng.between(2, 4)
+    return multi_buy(some_skus(edit rng, order), buy, pay_for: rng.between(1, buy - 1))
+  }
+
+  parts =
+    List.filled_by(rng.between(1, 2), _ => any_of(some_skus(edit rng, order), rng.between(1, 2)))
+  bundle(Money(5 * rng.between(1, parts.sum(part => Int(part.quantity)))), parts)
+}
+
+fn some_skus(edit rng: random.Rng, order: [Line]) -> List<Sku> {
+  count = rng.between(1, order.size)
+  rng.sample(order, count).map(each => each.sku)
+}
+
+// A quarter of them are in bulk.
+fn random_sections(edit rng: random.Rng, count: Int) -> List<Goods> {
+  List.filled_by(count, at => {
+    random_section(edit rng, most_each: if at % 4 == 0 { 900 } else { 3 }).renamed("{at}-")
+  })
+}
+
+// Mixes the lists together, and keeps each one's own order.
+fn riffled<T: Copy>(lists: [List<T>], edit rng: random.Rng) -> List<T> {
+  var turns = List<Int>(), taken = List.filled(lists.size, 0), mixed = List<T>()
+  for at, list in lists { turns.grow_by(list.size, at) }
+  rng.shuffle(edit turns)
+  for at in turns {
+    mixed.push(lists[at][taken[at]])
+    taken[at] += 1
+  }
+
+  mixed
+}
+
+fn receipt_of(sections: [Goods], edit rng: random.Rng) -> Goods {
+  order = riffled(sections.map(section => section.order), edit rng)
+  Goods { order, deals: riffled(sections.map(section => section.deals), edit rng) }
+}
+
+// Which units each deal takes, in words that don't depend on their places in the file.
+fn takings(pricing: Pricing) -> List<Text> {
+  pricing.plan.map(pick => {
+    deal = pricing.deals[pick.deal]
+    "{pick.count} of {pricing.lines[pick.line].sku} in part {pick.part} of {deal.parts} {deal.charge}"
+  })
+}
+
+test "a section's deals take the same units on any receipt as they do alone" (seed: u64) {
+  var rng = random.new(seed)
+  sections = random_sections(edit rng, 24)
+  receipt = receipt_of(sections, edit rng)
+  expect takings(price(receipt.order, receipt.deals)).sorted()
+    == sections.flat_map(section => takings(price(section.order, section.deals))).sorted()
+}
