@@ -97,3 +97,131 @@ test "returning drinks leaves a grill in its bundle" with scenarios {
       """,
   )
 }
+
+const coffee_deals = """
+  \{"type": "bundle", "name": "Mug set", "price": 37.92, "parts": [
+    \{"skus": ["mug"], "quantity": 1},
+    \{"skus": ["tea", "mug", "spoon", "coffee"], "quantity": 1},
+    \{"skus": ["tea", "coffee"], "quantity": 1}]},
+  \{"type": "bundle", "name": "Gift set", "price": 43.08, "parts": [
+    \{"skus": ["spoon"], "quantity": 1},
+    \{"skus": ["tea", "mug", "coffee"], "quantity": 2},
+    \{"skus": ["mug"], "quantity": 1}]}
+  """
+
+const clothes_deals = """
+  \{"type": "bundle", "name": "Team kit", "price": 60.06, "parts": [
+    \{"skus": ["tee", "hoodie", "cap"], "quantity": 1},
+    \{"skus": ["cap", "polo", "hoodie"], "quantity": 1},
+    \{"skus": ["tee", "polo", "cap", "hoodie"], "quantity": 2}]},
+  \{"type": "bundle", "name": "Trio", "price": 55.32, "parts": [
+    \{"skus": ["tee", "hoodie", "polo", "cap"], "quantity": 1},
+    \{"skus": ["hoodie", "tee"], "quantity": 2}]},
+  \{"type": "multi_buy", "name": "4 for 3", "buy": 4, "pay_for": 3,
+    "skus": ["tee", "polo", "cap", "hoodie"]}
+  """
+
+// There are 26 books, from book0 at 10.00 to book25 at 35.00.
+const book_count = 26
+
+fn book_deals() -> Text {
+  skus = List.filled_by(book_count, at => "\"book{at}\"").join(", ")
+  """
+    \{"type": "multi_buy", "name": "Books 4 for 3", "skus": [{skus}], "buy": 4, "pay_for": 3},
+    \{"type": "multi_buy", "name": "Books 6 for 4", "skus": [{skus}], "buy": 6, "pay_for": 4}
+    """
+}
+
+fn kept_books() -> Text {
+  List
+    .filled_by(book_count, at => "  {"book{at}".pad_end(6)}    1 x  {10 + at}.00     {10 + at}.00")
+    .join("\n")
+}
+
+fn three_departments(deals: [Text]) -> Text {
+  books = List.filled_by(book_count, at => "\{\"sku\": \"book{at}\", \"price\": {10 + at}.00}")
+  """
+    \{"order": [
+      \{"sku": "coffee", "price": 30.99, "quantity": 157},
+      \{"sku": "tea", "price": 24.99, "quantity": 69},
+      \{"sku": "mug", "price": 9.99, "quantity": 48},
+      \{"sku": "spoon", "price": 1.99, "quantity": 87},
+      {books.join(", ")},
+      \{"sku": "cap", "price": 14.99, "quantity": 133},
+      \{"sku": "polo", "price": 25.99, "quantity": 14},
+      \{"sku": "tee", "price": 13.99, "quantity": 113},
+      \{"sku": "hoodie", "price": 26.99, "quantity": 374}],
+     "paid": 14534.96,
+     "promotions": [{deals.join(", ")}]}
+    """
+}
+
+test "coffee things, books and clothes are priced on one receipt" with scenarios {
+  expect_statement(
+    three_departments([coffee_deals, book_deals(), clothes_deals]),
+    "coffee",
+    """
+      Kept:
+        coffee  156 x  30.99   4834.44
+        tea      69 x  24.99   1724.31
+        mug      48 x   9.99    479.52
+        spoon    87 x   1.99    173.13
+      {kept_books()}
+        cap     133 x  14.99   1993.67
+        polo     14 x  25.99    363.86
+        tee     113 x  13.99   1580.87
+        hoodie  374 x  26.99  10094.26
+
+      Deals:           Outcome      Times  Saved at purchase  Saves now
+        Mug set        survived  48 -> 48            1634.40    1634.40
+        Books 6 for 4  survived    4 -> 4             172.00     172.00
+        Team kit       survived  97 -> 97            4632.30    4632.30
+        4 for 3        survived  61 -> 61             886.39     886.39
+
+      Paid                 14534.96
+      Price of kept items  14503.97
+      Total refund            30.99
+      Refunded earlier         0.00
+      REFUND NOW              30.99
+
+      Once it's settled, add this to the sale's "returns":
+        \{"items":[\{"sku":"coffee","quantity":1}],"refunded":30.99}
+
+      """,
+  )
+}
+
+test "that receipt is priced with the clothes' deals first" with scenarios {
+  expect_statement(
+    three_departments([clothes_deals, book_deals(), coffee_deals]),
+    "cap",
+    """
+      Kept:
+        coffee  157 x  30.99   4865.43
+        tea      69 x  24.99   1724.31
+        mug      48 x   9.99    479.52
+        spoon    87 x   1.99    173.13
+      {kept_books()}
+        cap     132 x  14.99   1978.68
+        polo     14 x  25.99    363.86
+        tee     113 x  13.99   1580.87
+        hoodie  374 x  26.99  10094.26
+
+      Deals:           Outcome      Times  Saved at purchase  Saves now
+        Team kit       survived  97 -> 97            4632.30    4632.30
+        4 for 3        survived  61 -> 61             886.39     886.39
+        Books 6 for 4  survived    4 -> 4             172.00     172.00
+        Mug set        survived  48 -> 48            1634.40    1634.40
+
+      Paid                 14534.96
+      Price of kept items  14519.97
+      Total refund            14.99
+      Refunded earlier         0.00
+      REFUND NOW              14.99
+
+      Once it's settled, add this to the sale's "returns":
+        \{"items":[\{"sku":"cap","quantity":1}],"refunded":14.99}
+
+      """,
+  )
+}
