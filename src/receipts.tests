@@ -41,10 +41,19 @@ fn some_skus(edit rng: random.Rng, order: [Line]) -> List<Sku> {
   rng.sample(order, count).map(each => each.sku)
 }
 
-// A quarter of them are in bulk.
+// Many products under two multi-buys, which the search finds easy and the linear program doesn't.
+fn random_books(edit rng: random.Rng) -> Goods {
+  order = List.filled_by(rng.between(20, 30), at => line("p{at}", Money(10 + at)))
+  skus = order.map(each => each.sku)
+  Goods { order, deals: [multi_buy(skus, 4, pay_for: 3), multi_buy(skus, 6, pay_for: 4)] }
+}
+
+// One is of books, and a quarter are in bulk.
 fn random_sections(edit rng: random.Rng, count: Int) -> List<Goods> {
   List.filled_by(count, at => {
-    random_section(edit rng, most_each: if at % 4 == 0 { 900 } else { 3 }).renamed("{at}-")
+    most_each = if at % 4 == 0 { 900 } else { 3 }
+    section = if at == 1 { random_books(edit rng) } else { random_section(edit rng, most_each) }
+    section.renamed("{at}-")
   })
 }
 
@@ -80,4 +89,14 @@ test "a section's deals take the same units on any receipt as they do alone" (se
   receipt = receipt_of(sections, edit rng)
   expect takings(price(receipt.order, receipt.deals)).sorted()
     == sections.flat_map(section => takings(price(section.order, section.deals))).sorted()
+}
+
+// The check of the plan is the only work that grows faster than the receipt, and is slight here.
+test "a receipt is priced with little more than the work of its sections alone" (seed: u64) {
+  var rng = random.new(seed)
+  sections = random_sections(edit rng, 8)
+  alone = sections.map(section => price(section.order, section.deals))
+  receipt = receipt_of(sections, edit rng)
+  limit = alone.sum(pricing => pricing.steps) + 20_000
+  expect price(receipt.order, receipt.deals, limit).total == alone.sum(pricing => pricing.total)
 }

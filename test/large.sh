@@ -86,3 +86,28 @@ sed 's/"paid"/"delivery": 955, &/' sale.json > delivered.json
 mv delivered.json sale.json
 expect_refund '10594000.00  *1594955.00'
 expect_refund '20000000.00  *2000000.00' $(seq 18000)
+
+# sections COUNT ORDER PROMOTIONS PAID writes a sale with that many copies of a section. Each copy
+# has its number in place of #.
+sections() {
+  copies() { for n in $(seq "$1"); do echo "$2"; done | awk '{ gsub(/#/, NR); print }' | paste -sd, -; }
+  cat > sale.json <<END
+{"order": [$(copies "$1" "$(echo $2)")], "promotions": [$(copies "$1" "$(echo $3)")], "paid": $4}
+END
+}
+
+# The ticket's coffee things, which cost 5607.99, 500 times over.
+sections 500 '
+  {"sku": "coffee#", "price": 30.99, "quantity": 157}, {"sku": "tea#", "price": 24.99, "quantity": 69},
+  {"sku": "mug#", "price": 9.99, "quantity": 48}, {"sku": "spoon#", "price": 1.99, "quantity": 87}' '
+  {"type": "bundle", "name": "Mug set #", "price": 37.92, "parts": [
+    {"skus": ["mug#"]}, {"skus": ["tea#", "mug#", "spoon#", "coffee#"]}, {"skus": ["tea#", "coffee#"]}]},
+  {"type": "bundle", "name": "Gift set #", "price": 43.08, "parts": [
+    {"skus": ["spoon#"]}, {"skus": ["tea#", "mug#", "coffee#"], "quantity": 2}, {"skus": ["mug#"]}]}' \
+  2803995
+expect_refund 61.98 coffee1 coffee500
+
+# A megabyte of sections with the largest quantity. One of each million is left out of the sets.
+sections 8000 '{"sku":"#","price":1,"quantity":1000000}' \
+  '{"type":"multi_buy","name":"m","skus":["#"],"buy":3,"pay_for":2}' 5333336000
+expect_refund 1.00 8000
