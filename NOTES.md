@@ -23,6 +23,7 @@
 9. The taxable amounts add up to exactly the kept items' price before tax, and none is negative.
 10. In total I never get back more tax than I paid, and I get all of it if I return everything.
 11. Delivery never changes which promotions apply, or the price and tax of what I keep.
+12. If nothing in a section has come back, its deals keep the units that they had at purchase.
 
 ## Other rules
 - Spending toward a threshold is the shelf price of the kept items, before deals, and has to be

@@ -9,13 +9,15 @@ const max_bytes = 1_600_000_000
 
 pub data TooComplex {}
 
-pub type Budget { pub readonly limit: Int, pub readonly steps: Int, bytes: Int }
+pub type Budget { limit: Int, pub readonly steps: Int, bytes: Int }
 
 pub fn Budget.new(limit: Int) -> Budget { Budget { limit, steps: 0, bytes: 0 } }
 
+pub fn Budget.steps_left(self) -> Int { @limit - @steps }
+
 // Running out uses up what was left, so that a budget can't be tried again and again for nothing.
 pub fn Budget.spend(edit self, steps: Int) {
-  if steps > @limit - @steps {
+  if steps > @steps_left() {
     @steps = @limit
     fail TooComplex {}
   }
@@ -31,8 +33,6 @@ pub fn Budget.hold(edit self, bytes: Int) {
 }
 
 pub fn Budget.release(edit self, bytes: Int) { @bytes -= bytes }
-
-pub fn Budget.release_all(edit self) { @bytes = 0 }
 
 // The memory for a list whose items take this many bytes. The allocator rounds a short one up, by
 // as much as a half.

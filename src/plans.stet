@@ -1,5 +1,5 @@
 // Finds the way of sharing a basket among its deals that saves the most.
-import ./budget { Budget, TooComplex }
+import ./budget { Budget, TooComplex, max_steps }
 import ./bulk { solved_plan }
 import ./contenders { contenders_among }
 import ./deals { Deal, Pick }
@@ -12,68 +12,87 @@ import ./tiers { limit_weaker_tiers }
 // `steps` is the work of finding the picks, and of checking them afterwards.
 pub data Found { picks: List<Pick>, steps: Int }
 
-// Fails if that would take more than `limit` steps, or too much memory.
+// Fails if that would take more than `limit` steps, or too much memory. The limit only decides
+// whether there's a plan, and never which one.
 pub fn best_plan(basket: [Line], deals: [Deal], limit: Int) -> Found {
   require basket.map(line => -line.price).is_sorted()
 
   // A full return never depends on the limit.
   if basket.all(line => line.quantity == 0) { return Found { picks: [], steps: 0 } }
 
-  var shares = Shares(limit)
-  shares.main.spend(steps_to_set_up(basket, deals))
+  var budget = Budget(limit)
+  budget.spend(steps_to_set_up(basket, deals))
   merged = contenders_among(deals, basket).map(contender => Merged(contender))
   var contenders = merged.map(each => each.deal)
   limit_weaker_tiers(edit contenders, basket)
 
   var found = List.filled(deals.size, List<Pick>()), plan = List<Pick>()
   for group in rival_groups(contenders, basket) {
-    for pick in shares.plan_for(group) {
+    for pick in plan_for(group, edit budget) {
       found[pick.deal].push(Pick { ..pick, line: group.origins[pick.line] })
     }
   }
 
   for at, each in merged { plan.append(each.split(found[at])) }
-  steps = shares.steps() + steps_to_check(plan, basket, deals)
-  if steps > limit { fail TooComplex {} }
-  Found { picks: plan, steps }
+  budget.spend(steps_to_check(plan, basket, deals))
+  Found { picks: plan, steps: budget.steps }
 }
 
-// Each method has its own share of the limit, so one that's stuck takes nothing from the next.
-type Shares { trial: Budget, bulk: Budget, main: Budget }
+// Both methods are exact, but they can find different plans when several tie, and the tax follows
+// the plan. So the attempts go by the group alone. One that's cut short by the other groups' work
+// leaves no steps for the next, and the basket is too complex.
+fn plan_for(group: Group, edit budget: Budget) -> List<Pick> {
+  for (method, most_steps) in attempts(is_bulk(group), group.source_count() <= few_sources) {
+    var share = Budget(min(most_steps, budget.steps_left()))
+    plan = method.plan(group, edit share)
+    budget.spend(share.steps)
+    if plan is some(picks) { return picks }
+  }
 
-fn Shares.new(limit: Int) -> Shares {
-  Shares {
-    trial: Budget(limit / 100),
-    bulk: Budget(limit / 100 * 32),
-    main: Budget(limit / 100 * 67),
+  fail TooComplex {}
+}
+
+type Method = search | solve
+
+fn Method.plan(self, group: Group, edit budget: Budget) -> List<Pick>? {
+  match self {
+    :search => searched_plan(group, edit budget) catch _ { none }
+    :solve => solved_plan(group, edit budget) catch _ { none }
   }
 }
-
-fn Shares.steps(self) -> Int { @trial.steps + @bulk.steps + @main.steps }
 
 // The linear program is nearly always quick for a group with up to this many sources.
 const few_sources = 200
 
-// A short search finishes most orders. Both methods are exact, so which goes first only affects the
-// work, and which plan is found if several tie.
-fn Shares.plan_for(edit self, group: Group) -> List<Pick> {
-  plan = if group.source_count() <= few_sources {
-    searched(group, edit @trial) else solved(group, edit @bulk) else searched(group, edit @main)
-  } else {
-    searched(group, edit @main) else solved(group, edit @bulk)
+const percent = max_steps / 100
+
+// The methods to try in turn, and the most steps that each may take. A short search finishes most
+// small orders. In bulk either method can get stuck where the other is quick, so they first take
+// short turns, which waste little on a receipt with many such groups.
+fn attempts(is_bulk: Bool, has_few_sources: Bool) -> List<(Method, Int)> {
+  match (is_bulk, has_few_sources) {
+    (false, true) => [(:search, percent), (:solve, 32 * percent), (:search, 67 * percent)]
+    (false, false) => [(:search, 67 * percent), (:solve, 32 * percent)]
+    (true, true) => [
+      (:solve, percent / 20),
+      (:search, percent),
+      (:solve, percent),
+      (:search, 3 * percent),
+      (:solve, 32 * percent),
+      (:search, 67 * percent),
+    ]
+    (true, false) => [
+      (:search, percent),
+      (:solve, percent),
+      (:search, 67 * percent),
+      (:solve, 32 * percent),
+    ]
   }
-
-  plan else fail TooComplex {}
 }
 
-fn searched(group: Group, edit budget: Budget) -> List<Pick>? {
-  budget.release_all()
-  searched_plan(group, edit budget) catch _ { none }
-}
-
-fn solved(group: Group, edit budget: Budget) -> List<Pick>? {
-  budget.release_all()
-  solved_plan(group, edit budget) catch _ { none }
+fn is_bulk(group: Group) -> Bool {
+  group.basket.sum(line => Int(line.quantity)) > 100
+    and group.basket.any(line => line.quantity > 10)
 }
 
 fn steps_to_set_up(basket: [Line], deals: [Deal]) -> Int {

@@ -65,13 +65,14 @@ test "a limit gives the cheapest price or none, and never a guess" (seed: u64) {
   var rng = random.new(seed)
   basket = model.random_order(edit rng)
   promotions = model.random_promotions(edit rng)
-  needed = price(basket, promotions).steps
+  unlimited = price(basket, promotions)
   cheapest = model.cheapest_price(basket, promotions)
   expect price(basket, promotions, limit: 0) fails TooComplex {}
   for _ in 0..10 {
-    limit = rng.between(0, 2 * needed)
+    limit = rng.between(0, 2 * unlimited.steps)
     pricing = price(basket, promotions, limit) catch _ { continue }
     expect pricing.total == cheapest and pricing.steps <= limit
+    expect pricing == unlimited
   }
 }
 
