@@ -66,6 +66,28 @@ test "tax follows the purchase's deal, even if a new one that ties would be taxe
   expect settle(sale, [Item { sku: "pot" }]).kept_price() == 11
 }
 
+// Without a shirt, the two deals on clothes tie. The ham and wine have two cheapest combinations.
+test "a tie in one section doesn't change the tax in another" {
+  order = [
+    line("ham", 10, 3),
+    taxed(20, "wine", 10, 3),
+    line("shirt", 20, 2),
+    line("wool-socks", 8),
+    line("socks", 5),
+  ]
+
+  promotions = [
+    multi_buy(["wine"], 3, pay_for: 1),
+    multi_buy(["ham", "wine"], 5, pay_for: 2),
+    multi_buy(["shirt", "wool-socks", "socks"], 3, pay_for: 2),
+    multi_buy(["wool-socks", "socks"], 2, pay_for: 1),
+  ]
+
+  sale = Sale { order, paid: 77, tax_paid: 2, promotions }
+  expect settle(sale, []).refund_now == 0
+  expect settle(sale, [Item { sku: "shirt" }]).refund_now == 17
+}
+
 test "among ties, rates don't change what's shown, and the tax is that of what's shown" (
   seed: u64,
 ) {
