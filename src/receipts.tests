@@ -1,10 +1,12 @@
 // Receipts that are put together from sections, each of which is compared with itself alone.
 import random
 import ./money { Money }
-import ./order { Line, Sku }
+import ./order { Item, Line, Sku }
 import ./pricing { Pricing, price }
 import ./promotions { Promotion }
+import ./sale { Sale }
 import ./samples { any_of, bundle, deal_for, line, multi_buy }
+import ./settlement { Settlement, settle }
 
 // Some products and their deals: one section, or a receipt with several.
 data Goods { order: List<Line>, deals: List<Promotion> }
@@ -99,4 +101,30 @@ test "a receipt is priced with little more than the work of its sections alone" 
   receipt = receipt_of(sections, edit rng)
   limit = alone.sum(pricing => pricing.steps) + 20_000
   expect price(receipt.order, receipt.deals, limit).total == alone.sum(pricing => pricing.total)
+}
+
+fn Goods.settled(self, returning: [Item]) -> Settlement {
+  settle(Sale { order: @order, paid: 0, promotions: @deals }, returning)
+}
+
+// A third of the time, nothing comes back.
+fn random_return(section: Goods, edit rng: random.Rng) -> List<Item> {
+  count = rng.below(3)
+  rng.sample(section.order, count).map(each => Item { sku: each.sku })
+}
+
+test "after a return, a section's deals take the same units on any receipt as alone" (seed: u64) {
+  var rng = random.new(seed)
+  sections = random_sections(edit rng, 40)
+  returns = sections.map(section => random_return(section, edit rng))
+  settlement = receipt_of(sections, edit rng).settled(returns.flat_map(items => items))
+  shown = takings(settlement.pricing)
+  at_purchase = takings(settlement.at_purchase else panic("the receipt is easy to price"))
+  for at, section in sections {
+    own = shown.filter(taking => taking.contains(" of {at}-"))
+    expect own == takings(section.settled(returns[at]).pricing)
+    if returns[at].is_empty() {
+      expect own == at_purchase.filter(taking => taking.contains(" of {at}-"))
+    }
+  }
 }
