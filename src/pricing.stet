@@ -52,62 +52,57 @@ pub fn price(basket: [Line], promotions: [Promotion], limit: Int = max_steps) ->
   // An empty basket is always priced, whatever the limit.
   claim if basket.all(line => line.quantity == 0) { succeeds }
 
-  // Nothing costs more than it does on the shelf, so an empty basket is free.
-  claim if succeeds {
-    result.total <= result.shelf and result.shelf == basket.sum(line => line.price * line.quantity)
-  }
-
-  // The savings that are shown account for every cent of the difference.
-  claim if succeeds {
-    result.shelf - result.applied.sum(applied => applied.saving) == result.total
-  }
-
-  // The deals take off just what the search's plan earns, and that plan keeps the rules.
+  // It's the price under the search's plan.
   claim if succeeds {
     best_plan(dearest_first(basket), deals_among(promotions), limit) returns found
-      and result.plan == found.picks
-      and keeps_the_rules(result.plan, dearest_first(basket), deals_among(promotions))
-      and result.subtotal.units
-        == result.shelf.units
-          - cents_saved_by(result.plan, dearest_first(basket), deals_among(promotions))
+      and result == price_by(found, basket, promotions)
   }
+
+  price_by(best_plan(dearest_first(basket), deals_among(promotions), limit), basket, promotions)
+}
+
+// The search only proposes a plan. It's checked and priced here, by the deals' own rules.
+pub fn price_by(found: Found, basket: [Line], promotions: [Promotion]) -> Pricing {
+  // Nothing costs more than it does on the shelf, so an empty basket is free.
+  claim result.total <= result.shelf
+    and result.shelf == basket.sum(line => line.price * line.quantity)
+
+  // The savings that are shown account for every cent of the difference.
+  claim result.shelf - result.applied.sum(applied => applied.saving) == result.total
+
+  // The deals take off just what the plan earns, and that plan keeps the rules.
+  claim result.plan == found.picks
+    and keeps_the_rules(result.plan, dearest_first(basket), deals_among(promotions))
+    and result.subtotal.units
+      == result.shelf.units
+        - cents_saved_by(result.plan, dearest_first(basket), deals_among(promotions))
 
   // Then at most one threshold discount comes off, and no other would take off more.
-  claim if succeeds {
-    result.total == result.subtotal or any promotion in promotions {
-      result.total == result.subtotal - promotion.discount(result.shelf, result.subtotal)
-    }
+  claim result.total == result.subtotal or any promotion in promotions {
+    result.total == result.subtotal - promotion.discount(result.shelf, result.subtotal)
   }
 
-  claim if succeeds {
-    every promotion in promotions {
-      result.total <= result.subtotal - promotion.discount(result.shelf, result.subtotal)
-    }
+  claim every promotion in promotions {
+    result.total <= result.subtotal - promotion.discount(result.shelf, result.subtotal)
   }
 
   // Each saving that's shown is one that the basket earns, and no promotion is shown twice.
-  claim if succeeds {
-    every applied in result.applied {
-      is_earned_deal(applied, result.plan, dearest_first(basket), deals_among(promotions))
-        or is_earned_discount(applied, promotions, result.shelf, result.subtotal)
-    }
+  claim every applied in result.applied {
+    is_earned_deal(applied, result.plan, dearest_first(basket), deals_among(promotions))
+      or is_earned_discount(applied, promotions, result.shelf, result.subtotal)
   }
 
-  claim if succeeds { result.lists_each_once() }
+  claim result.lists_each_once()
 
   // The lines and deals that it keeps are the ones that it priced.
-  claim if succeeds {
-    result.lines == dearest_first(basket)
-      and result.deals == deals_among(promotions)
-      and result.adds_up()
-  }
+  claim result.lines == dearest_first(basket)
+    and result.deals == deals_among(promotions)
+    and result.adds_up()
 
   shelf = shelf_total(basket) else panic("an order's total is checked when it's read")
   lines = dearest_first(basket)
   deals = deals_among(promotions)
-
-  // The search only proposes a plan. It's checked and priced here, by the deals' own rules.
-  Found { picks: plan, steps } = best_plan(lines, deals, limit)
+  Found { picks: plan, steps } = found
   if not is_allowed(plan, lines, deals) { panic("the search should only find allowed plans") }
 
   var applied = applied_deals(plan, lines, deals)
