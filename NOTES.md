@@ -4,6 +4,11 @@
 - Should the store keep the delivery when everything comes back? Today it doesn't. The delivery
   ticket's formula, read alone, would keep it. But SPEC.md and rule 2 give back every cent, and the
   ticket charges delivery "along with the kept items". Keeping it would mean changing both of those.
+- Should a section's ties go by its own price? Today they go by the final price, as they always have.
+  So if a threshold discount hides what a new deal saves, by rounding it away or by taking the price
+  to 0.00, the purchase's deals are shown. That depends on the other sections, which the sections
+  ticket forbids, but it also says that ties still favor the purchase. It only touches a section that
+  has had a return.
 
 ## Rules that must always hold
 1. I get back, in total, what I paid minus the price of what I keep, with its tax, and minus the
@@ -56,5 +61,6 @@
   them is shown, and it's the same one each time for the same sale and kept items. So when two of the
   purchase's own deals tie, sets can move from one to the other. Of threshold discounts that still
   tie, it's the first in the file.
+- Only skus that are in the order link a section, whatever their quantities.
 - "Saved at purchase" comes from repricing the whole order, and not from the till's receipt.
 - A table's columns aren't lined up if padding its skus or names would take more than 50 MB.

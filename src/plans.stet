@@ -101,7 +101,7 @@ fn steps_to_set_up(basket: [Line], deals: [Deal]) -> Int {
 }
 
 // The check is written to be plainly right, and compares each pick with every line, deal and sku.
-fn steps_to_check(plan: [Pick], basket: [Line], deals: [Deal]) -> Int {
+pub fn steps_to_check(plan: [Pick], basket: [Line], deals: [Deal]) -> Int {
   plan.sum(pick => {
     parts = deals[pick.deal].parts
     basket.size + 2 * deals.size + parts.size + 2 * parts[pick.part].skus.size

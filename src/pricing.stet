@@ -49,8 +49,8 @@ pub data Applied {
 // The basket has to be an order, or what's kept of one. This fails with TooComplex, and never
 // settles for a dearer price, if the cheapest would take more than `limit` steps to find.
 pub fn price(basket: [Line], promotions: [Promotion], limit: Int = max_steps) -> Pricing {
-  // An empty basket is always priced, whatever the limit.
-  claim if basket.all(line => line.quantity == 0) { succeeds }
+  // An empty basket is always priced, at nothing, whatever the limit.
+  claim if basket.all(line => line.quantity == 0) { succeeds and result.total == 0 }
 
   // It's the price under the search's plan.
   claim if succeeds {

@@ -79,17 +79,19 @@ fn receipt_of(sections: [Goods], edit rng: random.Rng) -> Goods {
 
 // Which units each deal takes, in words that don't depend on their places in the file.
 fn takings(pricing: Pricing) -> List<Text> {
-  pricing.plan.map(pick => {
+  picks = pricing.plan.map(pick => {
     deal = pricing.deals[pick.deal]
     "{pick.count} of {pricing.lines[pick.line].sku} in part {pick.part} of {deal.parts} {deal.charge}"
   })
+
+  picks.sorted()
 }
 
 test "a section's deals take the same units on any receipt as they do alone" (seed: u64) {
   var rng = random.new(seed)
   sections = random_sections(edit rng, 24)
   receipt = receipt_of(sections, edit rng)
-  expect takings(price(receipt.order, receipt.deals)).sorted()
+  expect takings(price(receipt.order, receipt.deals))
     == sections.flat_map(section => takings(price(section.order, section.deals))).sorted()
 }
 

@@ -1,10 +1,15 @@
 // When several combinations tie for cheapest, the one to show is the one that keeps to the
 // purchase.
 //
-// Ties go by the final price, since a threshold discount can hide a difference between deals.
+// Each section is searched again by itself, so that a tie in one moves no unit in another. But ties
+// go by the final price, since a threshold discount can hide a difference between deals.
+import ./deals { Deal, Pick }
+import ./money { Money }
 import ./order { Line }
-import ./pricing { Pricing, dearest_first, price }
+import ./plans { Found, best_plan, steps_to_check }
+import ./pricing { Pricing, dearest_first, price_by }
 import ./promotions { AmountOff, Promotion }
+import ./sections { Section, sections_of }
 
 // Returns a pricing of the kept items that's as cheap as `cheapest`, and would cost more without
 // any one of its promotions that didn't apply at purchase. If that takes more than `limit` steps to
@@ -26,39 +31,138 @@ pub fn favor_purchase(
   claim result.lists_each_once() and result.adds_up() and result.lines == cheapest.lines
   claim result == cheapest or is_priced_under_some(result, kept, promotions)
 
-  // If the purchase's promotions are enough by themselves, nothing else is shown.
-  claim if price(kept, only(promotions, used_in(at_purchase)), limit) returns alone
-      and alone.total == cheapest.total {
-    every applied in result.applied { used_in(at_purchase).has(applied.promotion) }
+  purchased = used_in(at_purchase)
+  if purchased.has_all(used_in(cheapest)) { return cheapest }
+
+  // The new plan has to be checked too.
+  var steps_left = limit - steps_to_check(cheapest.plan, cheapest.lines, cheapest.deals)
+  if steps_left <= 0 { return cheapest }
+
+  deals = Set.of(cheapest.deals.map(deal => deal.promotion))
+  old_discount = purchased.difference(deals)
+  discounts = old_discount.union(used_in(cheapest).difference(deals))
+  picks_by_deal = cheapest.plan.group_by(pick => pick.deal)
+  var picks = List<Pick>(), subtotal: Money = cheapest.subtotal
+  for section in smallest_first(cheapest.lines, cheapest.deals) {
+    own_picks = section.deals.flat_map(deal => picks_by_deal.get(deal) else [])
+    first = Share(own_picks, section, cheapest)
+    own_deals = section.deals.map(at => cheapest.deals[at].promotion)
+    old_deals = Set.of(own_deals.filter(promotion => purchased.has(promotion)))
+    shown = favor_in_section(first, section, cheapest, old_deals, edit steps_left, share => {
+      is_as_cheap(subtotal + first.saving - share.saving, discounts, cheapest, promotions)
+    })
+
+    subtotal += first.saving - shown.saving
+    picks.append(shown.picks)
   }
 
-  purchased = used_in(at_purchase)
-  newcomers = cheapest.applied.filter(applied => not purchased.has(applied.promotion))
-  if newcomers.is_empty() { return cheapest }
-  alone = price(kept, only(promotions, purchased), limit) catch _ { return cheapest }
-  if alone.total == cheapest.total { return alone }
-  if newcomers.size == 1 { return cheapest }
+  keeps_discount = is_as_cheap(subtotal, old_discount, cheapest, promotions)
+  offered = deals.union(if keeps_discount { old_discount } else { discounts })
+  pricing = price_by(Found { picks, steps: limit - steps_left }, kept, only(promotions, offered))
+  if pricing.total != cheapest.total { panic("a tie shouldn't change the price") }
+  pricing
+}
+
+pub spec fn is_priced_under_some(pricing: Pricing, kept: [Line], promotions: [Promotion]) -> Bool {
+  any offered: Set<Size> {
+    any found: Found { price_by(found, kept, only(promotions, offered)) == pricing }
+  }
+}
+
+// A hard section may use up the steps, so the others go before it.
+fn smallest_first(basket: [Line], deals: [Deal]) -> List<Section> {
+  sections_of(basket, deals).sorted_by(section => {
+    section.deals.size * section.lines.sum(line => Int(basket[line].quantity))
+  })
+}
+
+// Whether the best of these threshold discounts brings the subtotal down to the cheapest price.
+fn is_as_cheap(
+  subtotal: Money,
+  discounts: Set<Size>,
+  cheapest: Pricing,
+  promotions: [Promotion],
+) -> Bool {
+  most_off = discounts.map(at => promotions[at].discount(cheapest.shelf, subtotal)).max() else 0
+  subtotal - most_off == cheapest.total
+}
+
+// One section's part of a plan. `used` has the promotions that save something.
+data Share { picks: List<Pick>, used: List<Size>, saving: Money }
+
+// The picks are from the lines and deals of `pricing`.
+fn Share.new(take picks: List<Pick>, section: Section, pricing: Pricing) -> Share {
+  claim every promotion in result.used {
+    any at in section.deals { pricing.deals.get(at)?.promotion == promotion }
+  }
+
+  var used = List<Size>(), total: Money = 0
+  for at in section.deals {
+    saving = pricing.deals[at].saving(picks.filter(pick => pick.deal == at), pricing.lines)
+    if saving > 0 { used.push(pricing.deals[at].promotion) }
+    total += saving
+  }
+
+  Share { picks, used, saving: total }
+}
+
+// Drops each of the section's new deals that it can do without.
+fn favor_in_section(
+  first: Share,
+  section: Section,
+  cheapest: Pricing,
+  purchased: Set<Size>,
+  edit steps_left: Int,
+  ties: fn(Share) -> Bool,
+) -> Share {
+  // A new deal is only shown if the purchase's didn't tie by themselves, or the steps ran out.
+  claim every promotion in result.used { purchased.has(promotion) }
+    or any best_share(offered: tried) returned found {
+      tried == purchased and not (found is some(alone) and ties(alone))
+    }
+
+  newcomers = first.used.filter(promotion => not purchased.has(promotion))
+  if newcomers.is_empty() { return first }
+  alone = best_share(section, purchased, cheapest, edit steps_left) else return first
+  if ties(alone) { return alone }
+  if newcomers.size == 1 { return first }
 
   // The choice only narrows, so a newcomer that's needed once stays needed.
-  var shown = cheapest, steps_left = limit - alone.steps
+  var shown = first
   for doubted in newcomers {
-    var offered = purchased.union(used_in(shown))
-    if not offered.has(doubted.promotion) { continue }
-    offered.swap_remove(doubted.promotion)
-    without = price(kept, only(promotions, offered), steps_left) catch _ { break }
-    steps_left -= without.steps
-    if without.total == cheapest.total { shown = without }
+    var offered = purchased.union(Set.of(shown.used))
+    if not offered.has(doubted) { continue }
+    offered.swap_remove(doubted)
+    without = best_share(section, offered, cheapest, edit steps_left) else break
+    if ties(without) { shown = without }
   }
 
   shown
 }
 
-pub spec fn is_priced_under_some(pricing: Pricing, kept: [Line], promotions: [Promotion]) -> Bool {
-  any offered: Set<Size> {
-    any limit: Int {
-      price(kept, only(promotions, offered), limit) returns found and found == pricing
-    }
+// The section's best share under just these promotions, or none if the steps run out.
+fn best_share(
+  section: Section,
+  offered: Set<Size>,
+  pricing: Pricing,
+  edit steps_left: Int,
+) -> Share? {
+  claim if result is some(share) {
+    every promotion in share.used { offered.has(promotion) }
   }
+
+  deals = section.deals.filter(at => offered.has(pricing.deals[at].promotion))
+  basket = section.lines.map(at => pricing.lines[at])
+  found = best_plan(basket, deals.map(at => pricing.deals[at]), steps_left) catch _ {
+    steps_left = 0
+    return none
+  }
+
+  picks =
+    found.picks.map(pick => Pick { ..pick, deal: deals[pick.deal], line: section.lines[pick.line] })
+  steps_left -= found.steps + steps_to_check(picks, pricing.lines, pricing.deals)
+  if steps_left < 0 { return none }
+  Share(picks, Section { lines: section.lines, deals }, pricing)
 }
 
 // The positions of the promotions that applied.

@@ -2,6 +2,7 @@ import random
 import ./model
 import ./money { Money }
 import ./order { Item }
+import ./pricing { price }
 import ./sale { Sale }
 import ./samples { amount_off, any_of, bundle, line, multi_buy, percent_off, taxed }
 import ./settlement { settle }
