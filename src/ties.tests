@@ -89,6 +89,21 @@ test "a tie in one section doesn't change the tax in another" {
   expect settle(sale, [Item { sku: "shirt" }]).refund_now == 17
 }
 
+// The whole order is too complex for this limit, as checking a kit of so many parts takes more.
+test "a tie favors the purchase even if another section is too complex to price" {
+  order = [line("shirt", 20, 2), line("wool-socks", 8), line("socks", 5), line("nail", 1, 9000)]
+  promotions = [
+    multi_buy(["shirt", "wool-socks", "socks"], 3, pay_for: 2),
+    multi_buy(["wool-socks", "socks"], 2, pay_for: 1),
+    bundle(1, List.filled(9000, any_of(["nail"]))),
+  ]
+
+  returning = [Item { sku: "shirt" }, Item { sku: "nail", quantity: 9000 }]
+  settlement = settle(Sale { order, paid: 46, promotions }, returning, 50_000_000)
+  expect settlement.at_purchase is none
+  expect positions(settlement.pricing) == [0]
+}
+
 test "among ties, rates don't change what's shown, and the tax is that of what's shown" (
   seed: u64,
 ) {
