@@ -130,3 +130,20 @@ test "after a return, a section's deals take the same units on any receipt as al
     }
   }
 }
+
+// Checking a kit with so many parts takes more steps than this limit allows.
+test "a section that's too complex, and has all come back, changes no other's units" (seed: u64) {
+  var rng = random.new(seed)
+  sections = random_sections(edit rng, 24)
+  returning = sections.flat_map(section => random_return(section, edit rng))
+  easy = receipt_of(sections, edit rng)
+  sale = Sale {
+    order: easy.order + [line("nail", 1, 35_000)],
+    paid: 0,
+    promotions: easy.deals + [bundle(1, List.filled(35_000, any_of(["nail"])))],
+  }
+
+  settlement = settle(sale, returning + [Item { sku: "nail", quantity: 35_000 }], 1_000_000_000)
+  expect settlement.at_purchase is none
+  expect takings(settlement.pricing) == takings(easy.settled(returning).pricing)
+}
