@@ -62,5 +62,7 @@
   purchase's own deals tie, sets can move from one to the other. Of threshold discounts that still
   tie, it's the first in the file.
 - Only skus that are in the order link a section, whatever their quantities.
+- If the whole order is too complex, a section's ties still favor the deals that it had at purchase,
+  as far as a tenth of the limit can find them. The table shows `?` all the same.
 - "Saved at purchase" comes from repricing the whole order, and not from the till's receipt.
 - A table's columns aren't lined up if padding its skus or names would take more than 50 MB.

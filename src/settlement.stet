@@ -107,21 +107,18 @@ pub fn settle(sale: Sale, returning: [Item], limit: Int = max_steps) -> Settleme
       result.at_purchase == whole
     } else {
       result.at_purchase is none
-        and price(result.kept, sale.promotions, limit) returns cheapest
-        and result.pricing == cheapest
     }
   }
 
   // Ties go to the purchase.
-  claim if succeeds
-      and result.at_purchase is some(whole)
-      and price(result.kept, sale.promotions, limit) returns cheapest {
+  claim if succeeds and price(result.kept, sale.promotions, limit) returns cheapest {
     result.pricing == favor_purchase(
       cheapest,
-      whole,
+      result.at_purchase,
+      sale.order,
       result.kept,
       sale.promotions,
-      limit_for_ties(limit, cheapest, whole),
+      limit_for_ties(limit, cheapest, result.at_purchase),
     )
   }
 
@@ -162,12 +159,8 @@ pub fn settle(sale: Sale, returning: [Item], limit: Int = max_steps) -> Settleme
   kept = kept_lines(sale.order, all_returned(sale, returning))
   cheapest = price(kept, sale.promotions, limit)
   at_purchase = if kept == sale.order { cheapest } else { price_of_order(sale, limit) }
-  pricing = match at_purchase {
-    some(whole) =>
-      favor_purchase(cheapest, whole, kept, sale.promotions, limit_for_ties(limit, cheapest, whole))
-    none => cheapest
-  }
-
+  tie_limit = limit_for_ties(limit, cheapest, at_purchase)
+  pricing = favor_purchase(cheapest, at_purchase, sale.order, kept, sale.promotions, tie_limit)
   levies = if sale.tax_paid is none { List<Levy>() } else { levies_on(pricing) }
   delivery = delivery_charged(sale, kept)
   total_refund: Amount = max(sale.paid - pricing.total - total_tax(levies) - (delivery else 0), 0)
@@ -217,9 +210,12 @@ fn price_of_order(sale: Sale, limit: Int) -> Pricing? {
 }
 
 // Ties get what the two pricings left unused, so that a visit never takes more than twice the
-// limit.
-fn limit_for_ties(limit: Int, kept: Pricing, whole: Pricing) -> Int {
-  min(limit, 2 * limit - kept.steps - whole.steps)
+// limit. If the whole order was too complex they get less, as its hard section may be tried again.
+fn limit_for_ties(limit: Int, kept: Pricing, at_purchase: Pricing?) -> Int {
+  match at_purchase {
+    some(whole) => min(limit, 2 * limit - kept.steps - whole.steps)
+    none => min(limit / 10, limit - kept.steps)
+  }
 }
 
 spec fn is_all_back(order: [Line], returned: [Item]) -> Bool {

@@ -13,10 +13,12 @@ import ./sections { Section, sections_of }
 
 // Returns a pricing of the kept items that's as cheap as `cheapest`, and would cost more without
 // any one of its promotions that didn't apply at purchase. If that takes more than `limit` steps to
-// decide, it returns the nearest that it has found.
+// decide, it returns the nearest that it has found. `at_purchase` is none if the whole order is too
+// complex to price.
 pub fn favor_purchase(
   cheapest: Pricing,
-  at_purchase: Pricing,
+  at_purchase: Pricing?,
+  order: [Line],
   kept: [Line],
   promotions: [Promotion],
   limit: Int,
@@ -31,7 +33,7 @@ pub fn favor_purchase(
   claim result.lists_each_once() and result.adds_up() and result.lines == cheapest.lines
   claim result == cheapest or is_priced_under_some(result, kept, promotions)
 
-  purchased = used_in(at_purchase)
+  purchased = at_purchase.map(whole => used_in(whole)) else Set<Size>()
   if purchased.has_all(used_in(cheapest)) { return cheapest }
 
   // The new plan has to be checked too.
@@ -42,12 +44,17 @@ pub fn favor_purchase(
   old_discount = purchased.difference(deals)
   discounts = old_discount.union(used_in(cheapest).difference(deals))
   picks_by_deal = cheapest.plan.group_by(pick => pick.deal)
+  bought = dearest_first(order)
   var picks = List<Pick>(), subtotal: Money = cheapest.subtotal
-  for section in smallest_first(cheapest.lines, cheapest.deals) {
+  for section in smallest_first(bought, cheapest.deals) {
     own_picks = section.deals.flat_map(deal => picks_by_deal.get(deal) else [])
-    first = Share(own_picks, section, cheapest)
-    own_deals = section.deals.map(at => cheapest.deals[at].promotion)
-    old_deals = Set.of(own_deals.filter(promotion => purchased.has(promotion)))
+    first = Share(own_picks, section, cheapest.lines, cheapest.deals)
+    old_deals = if at_purchase is none {
+      used_when_bought(first, section, bought, cheapest, edit steps_left)
+    } else {
+      promotions_of(section, cheapest.deals).intersection(purchased)
+    }
+
     shown = favor_in_section(first, section, cheapest, old_deals, edit steps_left, share => {
       is_as_cheap(subtotal + first.saving - share.saving, discounts, cheapest, promotions)
     })
@@ -76,6 +83,25 @@ fn smallest_first(basket: [Line], deals: [Deal]) -> List<Section> {
   })
 }
 
+fn promotions_of(section: Section, deals: [Deal]) -> Set<Size> {
+  Set.of(section.deals.map(at => deals[at].promotion))
+}
+
+// One section of an order that's too complex can often be priced by itself. If it can't, or there's
+// no tie for it to decide, the deals that are used now stand in for the purchase's.
+fn used_when_bought(
+  now: Share,
+  section: Section,
+  bought: [Line],
+  cheapest: Pricing,
+  edit steps_left: Int,
+) -> Set<Size> {
+  is_whole = section.lines.all(at => cheapest.lines[at] == bought[at])
+  if is_whole or now.used.is_empty() { return Set.of(now.used) }
+  offered = promotions_of(section, cheapest.deals)
+  Set.of((best_share(section, offered, bought, cheapest.deals, edit steps_left) else now).used)
+}
+
 // Whether the best of these threshold discounts brings the subtotal down to the cheapest price.
 fn is_as_cheap(
   subtotal: Money,
@@ -90,16 +116,15 @@ fn is_as_cheap(
 // One section's part of a plan. `used` has the promotions that save something.
 data Share { picks: List<Pick>, used: List<Size>, saving: Money }
 
-// The picks are from the lines and deals of `pricing`.
-fn Share.new(take picks: List<Pick>, section: Section, pricing: Pricing) -> Share {
+fn Share.new(take picks: List<Pick>, section: Section, basket: [Line], deals: [Deal]) -> Share {
   claim every promotion in result.used {
-    any at in section.deals { pricing.deals.get(at)?.promotion == promotion }
+    any at in section.deals { deals.get(at)?.promotion == promotion }
   }
 
   var used = List<Size>(), total: Money = 0
   for at in section.deals {
-    saving = pricing.deals[at].saving(picks.filter(pick => pick.deal == at), pricing.lines)
-    if saving > 0 { used.push(pricing.deals[at].promotion) }
+    saving = deals[at].saving(picks.filter(pick => pick.deal == at), basket)
+    if saving > 0 { used.push(deals[at].promotion) }
     total += saving
   }
 
@@ -123,7 +148,8 @@ fn favor_in_section(
 
   newcomers = first.used.filter(promotion => not purchased.has(promotion))
   if newcomers.is_empty() { return first }
-  alone = best_share(section, purchased, cheapest, edit steps_left) else return first
+  alone = best_share(section, purchased, cheapest.lines, cheapest.deals, edit steps_left)
+    else return first
   if ties(alone) { return alone }
   if newcomers.size == 1 { return first }
 
@@ -133,7 +159,8 @@ fn favor_in_section(
     var offered = purchased.union(Set.of(shown.used))
     if not offered.has(doubted) { continue }
     offered.swap_remove(doubted)
-    without = best_share(section, offered, cheapest, edit steps_left) else break
+    without =
+      best_share(section, offered, cheapest.lines, cheapest.deals, edit steps_left) else break
     if ties(without) { shown = without }
   }
 
@@ -144,25 +171,30 @@ fn favor_in_section(
 fn best_share(
   section: Section,
   offered: Set<Size>,
-  pricing: Pricing,
+  basket: [Line],
+  deals: [Deal],
   edit steps_left: Int,
 ) -> Share? {
   claim if result is some(share) {
     every promotion in share.used { offered.has(promotion) }
   }
 
-  deals = section.deals.filter(at => offered.has(pricing.deals[at].promotion))
-  basket = section.lines.map(at => pricing.lines[at])
-  found = best_plan(basket, deals.map(at => pricing.deals[at]), steps_left) catch _ {
+  rivals = section.deals.filter(at => offered.has(deals[at].promotion))
+  lines = section.lines.map(at => basket[at])
+  found = best_plan(lines, rivals.map(at => deals[at]), steps_left) catch _ {
     steps_left = 0
     return none
   }
 
-  picks =
-    found.picks.map(pick => Pick { ..pick, deal: deals[pick.deal], line: section.lines[pick.line] })
-  steps_left -= found.steps + steps_to_check(picks, pricing.lines, pricing.deals)
+  picks = found.picks.map(pick => Pick {
+    ..pick,
+    deal: rivals[pick.deal],
+    line: section.lines[pick.line],
+  })
+
+  steps_left -= found.steps + steps_to_check(picks, basket, deals)
   if steps_left < 0 { return none }
-  Share(picks, Section { lines: section.lines, deals }, pricing)
+  Share(picks, Section { lines: section.lines, deals: rivals }, basket, deals)
 }
 
 // The positions of the promotions that applied.

@@ -52,9 +52,11 @@ test "a tie that the limit leaves undecided shows the cheapest that was found" {
   promotions = [amount_off(10, above: 50), percent_off(10, above: 75)]
   kept = [line("shirt", 20, 5)]
   cheapest = price(kept, promotions)
-  whole = price([line("shirt", 20, 6)], promotions)
-  expect positions(favor_purchase(cheapest, whole, kept, promotions, limit: 1_000_000)) == [1]
-  expect favor_purchase(cheapest, whole, kept, promotions, limit: 0) == cheapest
+  order = [line("shirt", 20, 6)]
+  whole = price(order, promotions)
+  expect positions(favor_purchase(cheapest, whole, order, kept, promotions, limit: 1_000_000))
+    == [1]
+  expect favor_purchase(cheapest, whole, order, kept, promotions, limit: 0) == cheapest
 }
 
 // Either deal saves 10.00 on what's kept, but the multi-buy takes it all off the taxed mug.

@@ -211,8 +211,8 @@ test "every statement on the way to a full return agrees with the model" (seed: 
 // The model's tax on what's kept. It has to ask the real code which combination is shown.
 fn levies_for(sale: SaleFile, kept: [Line]) -> List<Levy> {
   whole = pricing.price(sale.order, sale.promotions)
-  shown =
-    favor_purchase(pricing.price(kept, sale.promotions), whole, kept, sale.promotions, max_steps)
+  cheapest = pricing.price(kept, sale.promotions)
+  shown = favor_purchase(cheapest, whole, sale.order, kept, sale.promotions, max_steps)
   tax_model.levies(kept, sale.promotions, shown)
 }
 
