@@ -1,9 +1,6 @@
 # Notes
 
 ## Open questions
-- Should the store keep the delivery when everything comes back? Today it doesn't. The delivery
-  ticket's formula, read alone, would keep it. But SPEC.md and rule 2 give back every cent, and the
-  ticket charges delivery "along with the kept items". Keeping it would mean changing both of those.
 - Should a section's ties go by its own price? Today they go by the final price, as they always have.
   So if a threshold discount hides what a new deal saves, by rounding it away or by taking the price
   to 0.00, the purchase's deals are shown. That depends on the other sections, which the sections
@@ -43,10 +40,13 @@
 - Earlier returns that are impossible by themselves block every visit until the file is corrected.
   That exits with 2, whatever is coming back now, and names "returns" and the sku.
 - Earlier refunds that add up to less than zero are rejected, as a likely wrong sign. Ones that add
-  up to more than the payment are accepted, and the excess is owed back.
-- Earlier `tax` amounts that add up to more than `tax_paid` are accepted too, and the excess is owed
-  back. Like the refunds, they can't add up to more than a trillion. A visit's `tax` isn't compared
-  with its `refunded`.
+  up to more than the payment are accepted with a note, and the excess is owed back.
+- Earlier `tax` amounts that add up to more than `tax_paid` are accepted with a note too, and the
+  excess is owed back. Like the refunds, they can't add up to more than a trillion. A visit's `tax`
+  isn't compared with its `refunded`.
+- Those two notes go by the sums, after any money that the customer paid back.
+- The note on a missing `tax` is for any earlier visit of a taxed sale, even one with no items or no
+  refund, and stays after a later visit has made up the tax.
 - A `tax_rate` or a `tax` of 0 counts as given, so it needs `tax_paid`. No tax field can be null.
 - A kept item that costs nothing still gives its rate a row in the tax table.
 - `delivery` can't be null.
