@@ -293,7 +293,29 @@ fn remarks_section(sale: Sale, settlement: Settlement) -> Text {
     remarks.add("Note: the earlier refunds come to more than the total refund that's now due.\n")
   }
 
-  remarks
+  remarks + doubts_about_visits(sale, settlement)
+}
+
+// Points out earlier visits that were probably recorded wrongly. Their amounts still count.
+fn doubts_about_visits(sale: Sale, settlement: Settlement) -> Text {
+  var doubts = ""
+  if sale.tax_paid is not none and sale.returns.any(visit => visit.tax is none) {
+    doubts.add("Note: an earlier visit has no \"tax\", so its tax is counted as 0.00.\n")
+  }
+
+  refunded = settlement.refunded_earlier
+  if refunded > sale.paid {
+    doubts.add("Note: the earlier refunds come to {refunded}, but only {sale.paid} was paid.\n")
+  }
+
+  if settlement.tax is some(tax) and tax.refunded_earlier > tax.paid {
+    doubts.add(
+      "Note: the earlier refunds' tax comes to {tax.refunded_earlier}, "
+        + "but only {tax.paid} was charged.\n"
+    )
+  }
+
+  doubts
 }
 
 // The entry that the next visit needs in the sale file, unless there's nothing to record.

@@ -76,10 +76,25 @@ test "there's an entry to add when only tax is due" {
   expect statement(sale, [], settle(sale, [])).ends_with("""
     REFUND NOW               0.00          0.80
 
+    Note: an earlier visit has no "tax", so its tax is counted as 0.00.
+
     Once it's settled, add this to the sale's "returns":
       \{"items":[],"refunded":0.00,"tax":0.80}
 
     """)
+}
+
+test "the notes on earlier visits come last, once each" {
+  untaxed = Visit { items: [], refunded: 10 }
+  returns = [untaxed, Visit { items: [], refunded: 1.61, tax: 1.61 }, untaxed]
+  sale = Sale { order: [taxed(8, "bulb", 10, 2)], paid: 21.60, tax_paid: 1.60, returns }
+  expect remarks_section(sale, settle(sale, [])) == """
+    Note: the earlier refunds come to more than the total refund that's now due.
+    Note: an earlier visit has no "tax", so its tax is counted as 0.00.
+    Note: the earlier refunds come to 21.61, but only 21.60 was paid.
+    Note: the earlier refunds' tax comes to 1.61, but only 1.60 was charged.
+
+    """
 }
 
 test "a sale whose only rate is 0 is still taxed" {

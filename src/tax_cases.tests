@@ -291,6 +291,7 @@ test "a full return gives back all the tax that was charged" with scenarios {
 
       Note: the whole order prices at 310.29, but 310.31 was paid.
       Note: the whole order's tax comes to 25.29, but 25.31 was charged.
+      Note: an earlier visit has no "tax", so its tax is counted as 0.00.
 
       Once it's settled, add this to the sale's "returns":
         \{"items":[\{"sku":"coat","quantity":1},\{"sku":"shirt","quantity":3}],"refunded":305.31,"tax":25.31}

@@ -171,7 +171,8 @@ fn visit(edit sale: SaleFile, edit kept: List<Line>, edit held: Money, edit rng:
   expect run.stdout.contains("Note: the whole order")
     == (sale.paid != model.cheapest_price(sale.order, sale.promotions) + (sale.delivery else 0))
   expect run.stdout.contains("Note: the kept items cost more") == (price + delivery > sale.paid)
-  expect run.stdout.contains("Note: the earlier refunds") == (held > due)
+  expect run.stdout.contains("Note: the earlier refunds come to more") == (held > due)
+  expect doubts_in(run.stdout) == expected_doubts(sale, Held { money: held })
 
   has_entry = arguments != "-" or held != due
   expect run.stdout.contains("add this to the sale's") == has_entry
@@ -227,6 +228,31 @@ fn expect_levies(section: [Text], levies: [Levy]) {
 // What the customer has had back so far, and the part of it that was tax.
 data Held { money: Money = 0, tax: Money = 0 }
 
+fn doubts_in(statement: Str) -> List<Text> {
+  sections_of(statement)
+    .flat_map(section => section)
+    .filter(line => line.contains("an earlier visit") or line.contains("but only"))
+}
+
+fn expected_doubts(sale: SaleFile, held: Held) -> List<Text> {
+  var notes = List<Text>()
+  if sale.tax_paid is not none and not sale.entries.all(entry => entry.contains(`"tax"`)) {
+    notes.push(`Note: an earlier visit has no "tax", so its tax is counted as 0.00.`)
+  }
+
+  if held.money > sale.paid {
+    notes.push("Note: the earlier refunds come to {held.money}, but only {sale.paid} was paid.")
+  }
+
+  if sale.tax_paid is some(charged) and held.tax > charged {
+    notes.push(
+      "Note: the earlier refunds' tax comes to {held.tax}, but only {charged} was charged."
+    )
+  }
+
+  notes
+}
+
 fn taxed_visit(edit sale: SaleFile, edit kept: List<Line>, edit held: Held, edit rng: random.Rng) {
   arguments = bring_some_back(edit kept, edit rng)
   run = run_command(arguments, input: sale.text())
@@ -271,7 +297,8 @@ fn taxed_visit(edit sale: SaleFile, edit kept: List<Line>, edit held: Held, edit
 
   expect sections.flat_map(section => section).filter(line => line.contains("whole order")) == notes
   expect run.stdout.contains("Note: the kept items cost more") == (price + delivery > sale.paid)
-  expect run.stdout.contains("Note: the earlier refunds") == (held.money > due.money)
+  expect run.stdout.contains("Note: the earlier refunds come to more") == (held.money > due.money)
+  expect doubts_in(run.stdout) == expected_doubts(sale, held)
 
   has_entry = arguments != "-" or held != due
   expect run.stdout.contains("add this to the sale's") == has_entry
@@ -284,6 +311,9 @@ fn taxed_visit(edit sale: SaleFile, edit kept: List<Line>, edit held: Held, edit
     sale.entries.push("\{\"items\": [], \"refunded\": {extra.money}, \"tax\": {extra.tax}}")
     held = Held { money: due.money + extra.money, tax: due.tax + extra.tax }
   }
+
+  // Or records a visit without its tax.
+  if rng.chance(0.1) { sale.entries.push(`{"items": [], "refunded": 0}`) }
 }
 
 test "every statement of a taxed sale agrees with the models" (seed: u64) with scenarios {
