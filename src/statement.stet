@@ -276,6 +276,7 @@ fn remarks_section(sale: Sale, settlement: Settlement) -> Text {
     }
     none => remarks.add(
       "Note: the whole order is too complex to price, so the deals at purchase aren't known.\n"
+        + "Note: the payment wasn't checked, so compare it with the receipt.\n"
     )
   }
 

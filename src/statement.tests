@@ -39,6 +39,7 @@ test "a visit is settled when only the whole order is too complex to price" {
     REFUND NOW           494.00
 
     Note: the whole order is too complex to price, so the deals at purchase aren't known.
+    Note: the payment wasn't checked, so compare it with the receipt.
 
     Once it's settled
     """)
@@ -65,6 +66,7 @@ test "the tax is settled when only the whole order is too complex to price" {
     REFUND NOW             493.40         39.40
 
     Note: the whole order is too complex to price, so the deals at purchase aren't known.
+    Note: the payment wasn't checked, so compare it with the receipt.
 
     Once it's settled
     """)

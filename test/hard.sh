@@ -33,3 +33,5 @@ timeout 90 "$PROGRAM" sale.json pen=4 $products > out 2> err || fail "expected a
 grep -q '^REFUND NOW  *700.00$' out || fail "expected every cent back"
 grep -qx "Note: the whole order is too complex to price, so the deals at purchase aren't known." out ||
   fail "expected a note on the whole order"
+grep -qx "Note: the payment wasn't checked, so compare it with the receipt." out ||
+  fail "expected a note on the payment"
