@@ -42,7 +42,7 @@ pub fn best_plan(basket: [Line], deals: [Deal], limit: Int) -> Found {
 // the plan. So the attempts go by the group alone. One that's cut short by the other groups' work
 // leaves no steps for the next, and the basket is too complex.
 fn plan_for(group: Group, edit budget: Budget) -> List<Pick> {
-  for (method, most_steps) in attempts(is_bulk(group), group.source_count() <= few_sources) {
+  for (method, most_steps) in attempts(group) {
     var share = Budget(min(most_steps, budget.steps_left()))
     plan = method.plan(group, edit share)
     budget.spend(share.steps)
@@ -66,33 +66,31 @@ const few_sources = 200
 
 const percent = max_steps / 100
 
-// The methods to try in turn, and the most steps that each may take. A short search finishes most
-// small orders. In bulk either method can get stuck where the other is quick, so they first take
-// short turns, which waste little on a receipt with many such groups.
-fn attempts(is_bulk: Bool, has_few_sources: Bool) -> List<(Method, Int)> {
-  match (is_bulk, has_few_sources) {
-    (false, true) => [(:search, percent), (:solve, 32 * percent), (:search, 67 * percent)]
-    (false, false) => [(:search, 67 * percent), (:solve, 32 * percent)]
-    (true, true) => [
-      (:solve, percent / 20),
-      (:search, percent),
-      (:solve, percent),
-      (:search, 3 * percent),
-      (:solve, 32 * percent),
-      (:search, 67 * percent),
-    ]
-    (true, false) => [
-      (:search, percent),
-      (:solve, percent),
-      (:search, 67 * percent),
-      (:solve, 32 * percent),
-    ]
+// The methods to try in turn, and the most steps that each may take. Changing these can change the
+// tax on a sale that has already had returns.
+fn attempts(group: Group) -> List<(Method, Int)> {
+  has_few_sources = group.source_count() <= few_sources
+  long_turns: List<(Method, Int)> = if has_few_sources {
+    [(:solve, 32 * percent), (:search, 67 * percent)]
+  } else {
+    [(:search, 67 * percent), (:solve, 32 * percent)]
   }
-}
 
-fn is_bulk(group: Group) -> Bool {
-  group.basket.sum(line => Int(line.quantity)) > 100
-    and group.basket.any(line => line.quantity > 10)
+  // A short search finishes most small groups.
+  var turns = List<(Method, Int)>()
+  units = group.basket.sum(line => Int(line.quantity))
+  if units <= 40 or group.basket.all(line => line.quantity <= 10) {
+    if has_few_sources { turns.push((:search, percent)) }
+    return turns + long_turns
+  }
+
+  // In bulk, either method can get stuck where the other is quick. So they first take short turns,
+  // which waste little on a receipt with many such groups.
+  if units <= 100 { turns.push((:search, percent / 10)) }
+  if has_few_sources { turns.push((:solve, percent / 20)) }
+  turns.append([(:search, percent), (:solve, percent)])
+  if has_few_sources { turns.push((:search, 3 * percent)) }
+  turns + long_turns
 }
 
 fn steps_to_set_up(basket: [Line], deals: [Deal]) -> Int {

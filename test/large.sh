@@ -107,6 +107,12 @@ sections 500 '
   2803995
 expect_refund 61.98 coffee1 coffee500
 
+# The same with a quarter of the units, which cost 1386.51.
+sed 's/: 157}/: 39}/g; s/: 69}/: 17}/g; s/: 48}/: 12}/g; s/: 87}/: 21}/g; s/2803995/693255/' \
+  sale.json > smaller.json
+mv smaller.json sale.json
+expect_refund 30.99 coffee1
+
 # A megabyte of sections with the largest quantity. One of each million is left out of the sets.
 sections 8000 '{"sku":"#","price":1,"quantity":1000000}' \
   '{"type":"multi_buy","name":"m","skus":["#"],"buy":3,"pay_for":2}' 5333336000
