@@ -73,6 +73,24 @@ A `tax_rate` is a percentage from 0 to 100 with up to three decimal places, and 
 at 0%. `tax_rate` and `tax` need `tax_paid`, which needs a line with a `tax_rate` and can't be more
 than `paid`. The earlier `tax` amounts can't add up to less than zero.
 
+### Mistakes in the file
+
+Amounts are settled as they stand, but a note points out each of these:
+
+- `paid` or `tax_paid` isn't what the whole order comes to. If that's too complex to price, a note says
+  that the payment wasn't checked.
+- An earlier visit of a taxed sale has no `tax`. It's counted as 0.00, so tax that really went back
+  then is shown as refunded again.
+- The earlier refunds add up to more than `paid`, or their tax to more than `tax_paid`.
+
+These can't be recognized:
+
+- **A visit that's pasted twice can't be told from two real ones,** if enough units were bought.
+- **A misspelled sku switches its promotion off** for that product, since a promotion may list skus
+  that aren't in the order.
+- **A goodwill payment that's recorded as a return is taken back,** out of the next refund or as money
+  owed. Keep it out of `returns`.
+
 ## How promotions combine
 
 - Multi-buys and bundles repeat as often as they fit, but each unit counts toward at most one. The
@@ -82,6 +100,13 @@ than `paid`. The earlier `tax` amounts can't add up to less than zero.
 - A percentage is rounded once, on the whole basket, and the fraction of a cent goes to the customer.
 - Ties favor the purchase. If the promotions that applied then are enough to reach the cheapest price,
   only those are shown. One is "new" only if the kept items would otherwise cost more.
+- Products are in one *section* if multi-buys or bundles link them, directly or through other
+  products. Which units a section's deals take doesn't depend on the other sections, and **if nothing
+  in a section has come back, its deals keep the units that they had at purchase.** A threshold
+  discount is still split over everything, so it can still change their tax.
+- In a section that has had a return, the others matter in just two cases. Ties go by the final price,
+  so a threshold discount can hide what a new deal would save, by rounding it away or by taking the
+  price to 0.00. And the limit can leave a tie undecided.
 
 ## Sales tax
 
@@ -104,7 +129,7 @@ higher rate first on a tie.
 rates. That can change the tax,** since step 2 only looks at the units in its sets. Take a 2 for 1 on
 three items at 10.00, two taxed at 5% and one at 20%. The tax is 1.00 if the set has the one at 20%,
 and 2.50 if it doesn't. The same file and kept items always get the same set, but listing the order's
-lines differently can change it.
+lines differently can change it. **The order of the lines can change a bundle's tax in the same way.**
 
 The total refund is the payment, less the kept items' price with tax, less any delivery that's
 charged, and never below zero. Its tax part is `tax_paid` less the kept items' tax, but never below
@@ -158,11 +183,15 @@ items get the same result on any machine. The time leaves out any wait for memor
 that's slow to supply it has added 20 seconds to a hard order. Tax is worked out afterwards and takes
 none of the steps, so it never makes a basket too complex, however many rates there are.
 
+A basket takes the steps that its sections would by themselves, in any order, and some more to check the
+result. That check is slight until there are thousands of products.
+
 The limit never leads to a guess:
 
 - If the kept items can't be priced, there's no statement, and the exit code is 4.
 - If only the whole order can't be priced, the visit is settled, with its tax. The table lists the
-  deals that apply now, with `?` for what isn't known about the purchase, and a note says why.
+  deals that apply now, with `?` for what isn't known about the purchase, and notes say why, and that
+  the payment wasn't checked.
 - If a tie can't be decided, the cheapest combination that was found is shown. The price before tax
   is the same.
 - Returning everything always works.
@@ -174,6 +203,7 @@ visits were measured by hand:
 |-|-|-|
 | 4 products, a million of each | One multi-buy, or one bundle of two parts | Under 0.1 s |
 | 3,000 products, 1 of each | One multi-buy | Under 0.1 s |
+| 500 sections, each of 4 products and 361 units | Two bundles in each | Under 0.1 s |
 | 3 to 8 products, up to 999 of each | 3 or 4 random overlapping deals | All 4,000 orders priced, 99% in 0.2 s, and the slowest in 0.6 s |
 | The same | The same, with sets of up to about 100 units | All 2,000 priced, and the slowest in 2.3 s |
 | 3 to 7 products at a few prices, hundreds of each | 3 or 4 deals that nearly all take a quarter off, such as 20 for 15, 16 for 12 and 12 for 9 | 99% in 0.1 s, but **3 of 16,000 were too complex** |
@@ -209,8 +239,9 @@ isn't proved.
 - A threshold discount needs spending above its threshold. An amount off is then taken in full, or
   as far as zero, and a percentage is rounded in the customer's favor by less than a cent.
 - Saving more by deals never raises the price after a threshold discount.
-- Settling a tie never changes the price before tax. If the search reaches that price with just the
-  purchase's promotions, within the steps that are left, no other promotion is shown.
+- A section only keeps a new deal after it has been searched under just the purchase's deals, and that
+  didn't tie or ran out of steps. Finding the sections, judging a tie and putting them back together
+  are only tested.
 
 *The tax*
 - The taxable amounts add up to exactly the kept items' price before tax, and none is negative.
@@ -242,6 +273,7 @@ isn't proved.
 
 **Checked on every run:** each deal gets only whole sets of its own products, and no unit is used
 twice. The check is proved to test exactly that, and the program panics if the search fails it.
+It also panics if settling a tie would change the price before tax.
 
 **Only tested:**
 - **That the price is the cheapest.** The proofs stop at the search, so one that missed a deal would
@@ -256,8 +288,11 @@ twice. The check is proved to test exactly that, and the program panics if the s
 - **That a run ends within about 20 seconds and 2 GB.** [slow/limits.py](slow/limits.py) runs sales of
   up to 1 MB that are costly in many ways. It takes some minutes, so run it by hand after a change to
   the search.
-- That each of several "new" deals is needed for the price, which is compared with the brute-force
-  pricer on random sales that are full of ties.
+- That each "new" promotion is needed for the price, so that none is shown if the purchase's are
+  enough. That's compared with the brute-force pricer on random sales that are full of ties.
+- **That sections are kept apart.** On random receipts of up to 40 small and bulk sections, each one's
+  deals take the same units as they do alone, before and after returns, and as at purchase if none of
+  it came back. A receipt is also priced in little more than its sections' own steps.
 - How much is taxable at each rate, including which rates each saving comes off. On random baskets,
   that's compared with a model that goes a unit and a cent at a time, and takes only the combination
   from the real code. On random sales that are full of ties, rates are also tested to change neither
