@@ -88,8 +88,14 @@ fn attempts(group: Group) -> List<(Method, Int)> {
   // which waste little on a receipt with many such groups.
   if units <= 100 { turns.push((:search, percent / 10)) }
   if has_few_sources { turns.push((:solve, percent / 20)) }
-  turns.append([(:search, percent), (:solve, percent)])
-  if has_few_sources { turns.push((:search, 3 * percent)) }
+  turns.push((:search, percent))
+
+  // With only a few products, a longer search would seldom do more than delay the linear program.
+  if group.basket.size > 10 {
+    turns.push((:solve, percent))
+    if has_few_sources { turns.push((:search, 3 * percent)) }
+  }
+
   turns + long_turns
 }
 

@@ -219,3 +219,33 @@ test "a bulk order is priced when such multi-buys list different products" {
 
   expect price(order, deals, max_steps / 10).total == 50_090.99
 }
+
+// The linear program takes over half of these steps, so little can be spent on the search first.
+test "a bulk order of six products that only the linear program can finish is priced" {
+  set_time_limit(120s)
+  order = [
+    line("a", 15, 572),
+    line("b", 15, 284),
+    line("c", 10, 654),
+    line("d", 10, 182),
+    line("e", 20, 520),
+    line("f", 10, 936),
+  ]
+
+  deals = [
+    bundle(60, [
+      any_of(["a", "b", "c", "d", "e"], 3),
+      any_of(["a"], 2),
+      any_of(["d", "e", "f"], 3),
+    ]),
+    multi_buy(["a", "b", "c", "d"], 6, pay_for: 3),
+    bundle(30, [any_of(["a", "b", "c", "d", "f"]), any_of(["c", "f"], 2), any_of(["e"])]),
+    bundle(52.50, [
+      any_of(["b", "c", "d", "f"], 3),
+      any_of(["b", "e", "f"]),
+      any_of(skus_of(order), 3),
+    ]),
+  ]
+
+  expect price(order, deals, max_steps / 10) succeeds
+}
