@@ -282,7 +282,7 @@ It also panics if settling a tie would change the price before tax.
   eight, and 50 products in ten groups that share no deal. The method for bulk orders is also compared
   with them by itself, on up to 100 each of two products, 20 each of three and 3 each of six. Larger
   random orders have their exact price tested only under a single bundle, or as one product under
-  several deals. Random bulk orders are tested to need under a tenth of the limit, and to cost no more
+  several deals. Random bulk orders are tested to need under a fifth of the limit, and to cost no more
   than they would in two lots. Beyond that there are just the fixed cases in test/large.sh,
   src/cases.tests and src/speed.tests.
 - **That a run ends within about 20 seconds and 2 GB.** [slow/limits.py](slow/limits.py) runs sales of

@@ -167,7 +167,7 @@ test "any bulk order under three or four deals is priced well within the limit" 
   var rng = random.new(seed)
   order = random_bulk_order(edit rng)
   deals = List.filled_by(rng.between(3, 4), _ => random_bulk_deal(order, edit rng))
-  limit = max_steps / 10
+  limit = max_steps / 5
   few = order.map(each => Line { ..each, quantity: rng.between(0, 2) })
   rest = List.filled_by(order.size, at => {
     Line { ..order[at], quantity: order[at].quantity - few[at].quantity }

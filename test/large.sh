@@ -38,6 +38,22 @@ cat > sale.json <<END
 END
 expect_refund 2.00 a
 
+# The hardest random bulk order that the tests have drawn takes about a ninth of the limit.
+cat > sale.json <<'END'
+{"order": [{"sku": "a", "price": 20, "quantity": 779}, {"sku": "b", "price": 10, "quantity": 253},
+           {"sku": "c", "price": 5, "quantity": 283}, {"sku": "d", "price": 20, "quantity": 376},
+           {"sku": "e", "price": 15, "quantity": 869}, {"sku": "f", "price": 20, "quantity": 618}],
+ "paid": 30000,
+ "promotions": [
+   {"type": "multi_buy", "name": "2 for 1", "skus": ["a", "b", "c", "d", "e"], "buy": 2, "pay_for": 1},
+   {"type": "bundle", "name": "Three", "price": 22.50, "parts": [
+     {"skus": ["b", "c", "e"], "quantity": 2}, {"skus": ["a", "b", "d", "f"]}]},
+   {"type": "bundle", "name": "One", "price": 7.50, "parts": [{"skus": ["a", "f"]}]},
+   {"type": "bundle", "name": "Six", "price": 45, "parts": [
+     {"skus": ["d", "e"], "quantity": 3}, {"skus": ["b", "c", "f"]}, {"skus": ["b", "d"], "quantity": 2}]}]}
+END
+expect_refund 8210.00
+
 # products COUNT prints the start of a sale of p1 at 1.00, p2 at 2.00 and so on, all in one 3 for 2.
 products() {
   printf '{"order": [%s],\n' "$(seq "$1" | sed 's/.*/{"sku": "p&", "price": &}/' | paste -sd, -)"
