@@ -1,12 +1,6 @@
 // Sales that the owner sent in, with the statements that they should give.
-import server/scenarios { CommandResult, run_command }
-import ./main
-
-pub fn expect_statement(sale: Str, items: Str, statement: Str) {
-  scenarios.run(main.main, autostart: false, files: [("sale.json", sale)], () => {
-    expect run_command("sale.json {items}") == CommandResult { stdout: statement }
-  })
-}
+import server/scenarios
+import ./commands { expect_statement }
 
 test "a caterer's 361 units under two bundles are priced" with scenarios {
   sale = """

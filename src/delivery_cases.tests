@@ -1,15 +1,7 @@
 // Sales with a delivery charge, and the statements that they should give. The owner sent in all but
 // the full return.
-import server/scenarios { run_command }
-import ./cases { expect_statement }
-import ./main
-
-fn expect_delivery_refused(sale: Str, items: Str) {
-  scenarios.run(main.main, autostart: false, files: [("sale.json", sale)], () => {
-    run = run_command("sale.json {items}")
-    expect run.exit_code == 2 and run.stdout == "" and run.stderr.contains("delivery")
-  })
-}
+import server/scenarios
+import ./commands { expect_mistake, expect_statement }
 
 test "the first return doesn't give back the delivery" with scenarios {
   sale = """
@@ -225,7 +217,7 @@ test "a delivery and tax that come to more than the payment are refused" with sc
      "promotions": [
       \{"type": "multi_buy", "name": "3 shirts for 2", "skus": ["shirt"], "buy": 3, "pay_for": 2}]}
     """
-  expect_delivery_refused(sale, "socks")
+  expect_mistake(sale, "socks", naming: "delivery")
 }
 
 test "a negative delivery is refused" with scenarios {
@@ -234,7 +226,7 @@ test "a negative delivery is refused" with scenarios {
       \{"sku": "mug", "price": 8.00, "quantity": 2}],
      "paid": 16.00, "delivery": -0.01}
     """
-  expect_delivery_refused(sale, "mug")
+  expect_mistake(sale, "mug", naming: "delivery")
 }
 
 test "a full return gives back the delivery too" with scenarios {

@@ -2,16 +2,12 @@
 import json
 import tasks
 import server/scenarios { CommandResult, run_command, start_command }
+import ./commands { with_sale }
 
 const shirts: Str = embed "../examples/shirts.json"
 const second_visit: Str = embed "../examples/second-visit.json"
 const taxed_sale: Str = embed "../examples/taxed.json"
 const plain_sale = `{"order": [{"sku": "shirt", "price": 20, "quantity": 3}], "paid": 60}`
-
-// Runs a test's commands on a machine that has this sale in sale.json.
-fn with_sale(sale: Str, scene: fn()) {
-  scenarios.run(main, autostart: false, files: [("sale.json", sale)], scene)
-}
 
 fn failure(exit_code: u8, message: Str) -> CommandResult {
   CommandResult { exit_code, stderr: "refund: {message}\n" }

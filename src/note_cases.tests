@@ -1,7 +1,7 @@
 // Sales with doubtful earlier visits that the owner sent in, and the statements that they should
 // give.
 import server/scenarios
-import ./cases { expect_statement }
+import ./commands { expect_statement }
 
 test "an earlier visit without its tax is pointed out" with scenarios {
   sale = """

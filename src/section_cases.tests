@@ -1,7 +1,6 @@
 // Sales with several sections that the owner sent in, and the statements that they should give.
 import server/scenarios { run_command }
-import ./cases { expect_statement }
-import ./main
+import ./commands { expect_statement, with_sale }
 
 // Drinks in bulk, and a taxed grill that's in one deal with two untaxed hams.
 fn drinks_and_grill(payment: Str, grill_deal: Str) -> Text {
@@ -229,8 +228,8 @@ test "that receipt is priced with the clothes' deals first" with scenarios {
 
 test "a mistyped payment for that receipt gets the usual note" with scenarios {
   sale = three_departments([coffee_deals, book_deals(), clothes_deals])
-  scenarios.run(main.main, autostart: false, () => {
-    expect run_command("- book25", input: sale.replace("14534.96", "15434.96")).stdout
+  with_sale(sale.replace("14534.96", "15434.96"), () => {
+    expect run_command("sale.json book25").stdout
       .contains("  927.00\n\nNote: the whole order prices at 14534.96, but 15434.96 was paid.\n\n")
   })
 }

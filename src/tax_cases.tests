@@ -1,7 +1,6 @@
 // Taxed sales that the owner sent in, with the statements that they should give.
-import server/scenarios { run_command }
-import ./cases { expect_statement }
-import ./main
+import server/scenarios
+import ./commands { expect_mistake, expect_statement }
 
 test "the first return gives back only its own tax" with scenarios {
   sale = """
@@ -310,8 +309,5 @@ test "tax rates without the tax that was paid are refused" with scenarios {
      "promotions": [
       \{"type": "multi_buy", "name": "3 shirts for 2", "skus": ["shirt"], "buy": 3, "pay_for": 2}]}
     """
-  scenarios.run(main.main, autostart: false, files: [("sale.json", sale)], () => {
-    run = run_command("sale.json socks")
-    expect run.exit_code == 2 and run.stdout == "" and run.stderr.contains("tax_paid")
-  })
+  expect_mistake(sale, "socks", naming: "tax_paid")
 }
