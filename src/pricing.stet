@@ -7,7 +7,7 @@ import ./deals { Deal, Pick, deals_among, is_allowed }
 import ./money { Amount }
 import ./order { Line, shelf_total }
 import ./plans { Found, best_plan }
-import ./promotions { Promotion }
+import ./promotions { Promotion, Selection }
 import ./rules {
   are_whole_sets, cents_saved, cents_saved_by, has_dearest_first, is_listed, keeps_the_rules,
   sets_in, share_of, unit_prices, units_for_part,
@@ -62,7 +62,13 @@ pub fn price(basket: [Line], promotions: [Promotion], limit: Int = max_steps) ->
 }
 
 // The search only proposes a plan. It's checked and priced here, by the deals' own rules.
-pub fn price_by(found: Found, basket: [Line], promotions: [Promotion]) -> Pricing {
+// `discounts` has the threshold discounts to choose from.
+pub fn price_by(
+  found: Found,
+  basket: [Line],
+  promotions: [Promotion],
+  discounts: Selection = :all,
+) -> Pricing {
   // Nothing costs more than it does on the shelf, so an empty basket is free.
   claim result.total <= result.shelf
     and result.shelf == basket.sum(line => line.price * line.quantity)
@@ -77,19 +83,23 @@ pub fn price_by(found: Found, basket: [Line], promotions: [Promotion]) -> Pricin
       == result.shelf.units
         - cents_saved_by(result.plan, dearest_first(basket), deals_among(promotions))
 
-  // Then at most one threshold discount comes off, and no other would take off more.
-  claim result.total == result.subtotal or any promotion in promotions {
-    result.total == result.subtotal - promotion.discount(result.shelf, result.subtotal)
+  // Then at most one threshold discount comes off, and no other on offer would take off more.
+  claim result.total == result.subtotal or any at, promotion in promotions {
+    discounts.has(at)
+      and result.total == result.subtotal - promotion.discount(result.shelf, result.subtotal)
   }
 
-  claim every promotion in promotions {
-    result.total <= result.subtotal - promotion.discount(result.shelf, result.subtotal)
+  claim every at, promotion in promotions {
+    if discounts.has(at) {
+      result.total <= result.subtotal - promotion.discount(result.shelf, result.subtotal)
+    }
   }
 
   // Each saving that's shown is one that the basket earns, and no promotion is shown twice.
   claim every applied in result.applied {
     is_earned_deal(applied, result.plan, dearest_first(basket), deals_among(promotions))
-      or is_earned_discount(applied, promotions, result.shelf, result.subtotal)
+      or (discounts.has(applied.promotion)
+        and is_earned_discount(applied, promotions, result.shelf, result.subtotal))
   }
 
   claim result.lists_each_once()
@@ -108,7 +118,7 @@ pub fn price_by(found: Found, basket: [Line], promotions: [Promotion]) -> Pricin
   var applied = applied_deals(plan, lines, deals)
   subtotal: Amount = shelf - applied.sum(deal => deal.saving)
   var total = subtotal
-  if best_discount(promotions, shelf, subtotal) is some(discount) {
+  if best_discount(promotions, discounts, shelf, subtotal) is some(discount) {
     total -= discount.saving
     applied.push(discount)
   }
@@ -173,21 +183,30 @@ fn applied_deals(plan: [Pick], lines: [Line], deals: [Deal]) -> List<Applied> {
 }
 
 // Threshold discounts don't stack. The largest applies, or the first of those that tie.
-fn best_discount(promotions: [Promotion], shelf: Amount, subtotal: Amount) -> Applied? {
+fn best_discount(
+  promotions: [Promotion],
+  offered: Selection,
+  shelf: Amount,
+  subtotal: Amount,
+) -> Applied? {
   claim (result?.saving else 0) <= subtotal
-  claim every promotion in promotions {
-    promotion.discount(shelf, subtotal) <= (result?.saving else 0)
+  claim every at, promotion in promotions {
+    if offered.has(at) {
+      promotion.discount(shelf, subtotal) <= (result?.saving else 0)
+    }
   }
 
   claim if result is some(best) {
-    is_earned_discount(best, promotions, shelf, subtotal)
-      and every earlier in promotions[..best.promotion] {
-        earlier.discount(shelf, subtotal) < best.saving
+    offered.has(best.promotion)
+      and is_earned_discount(best, promotions, shelf, subtotal)
+      and every at, earlier in promotions[..best.promotion] {
+        if offered.has(at) { earlier.discount(shelf, subtotal) < best.saving }
       }
   }
 
   var best: Applied? = none
   for at, promotion in promotions {
+    if not offered.has(at) { continue }
     saving = promotion.discount(shelf, subtotal)
     if saving > (best?.saving else 0) { best = Applied { promotion: at, times: 1, saving } }
   }

@@ -31,6 +31,16 @@ pub data PercentOff { name: Text, above: Amount, percent: Percent }
 pub type Hundredths = Decimal(2)
 pub type Percent = Hundredths where 0 <= it <= 100
 
+// The promotions that are on offer, by their positions in the file. This is how some are left out.
+pub type Selection = all | only(Set<Size>)
+
+pub fn Selection.has(self, promotion: Size) -> Bool {
+  match self {
+    :all => true
+    :only(positions) => positions.has(promotion)
+  }
+}
+
 pub fn Promotion.title(self) -> Str {
   match self {
     :multi_buy(offer) => offer.name

@@ -1,14 +1,16 @@
 // When several combinations tie for cheapest, the one to show is the one that keeps to the
 // purchase.
 //
-// Each section is searched again by itself, so that a tie in one moves no unit in another. But ties
-// go by the final price, since a threshold discount can hide a difference between deals.
+// Each section is searched again by itself, so that a tie in one moves no unit in another, and the
+// threshold discount is chosen last. But ties go by the final price, since that discount can hide a
+// difference between deals.
 import ./deals { Deal, Pick }
-import ./money { Money }
+import ./money { Amount }
 import ./order { Line }
-import ./plans { Found, best_plan, steps_to_check }
+import ./plans { Found, steps_to_check }
 import ./pricing { Pricing, dearest_first, price_by }
-import ./promotions { AmountOff, Promotion }
+import ./promotions { Promotion, Selection }
+import ./section_plans { SectionPlan, best_section_plan, takings_of }
 import ./sections { Section, sections_of }
 
 // Returns a pricing of the kept items that's as cheap as `cheapest`, and would cost more without
@@ -33,194 +35,182 @@ pub fn favor_purchase(
   claim result.lists_each_once() and result.adds_up() and result.lines == cheapest.lines
   claim result == cheapest or is_priced_under_some(result, kept, promotions)
 
-  purchased = at_purchase.map(whole => used_in(whole)) else Set<Size>()
-  if purchased.has_all(used_in(cheapest)) { return cheapest }
+  used = used_in(at_purchase)
+  if used.has_all(used_in(cheapest)) { return cheapest }
 
   // The new plan has to be checked too.
   var steps_left = limit - steps_to_check(cheapest.plan, cheapest.lines, cheapest.deals)
   if steps_left <= 0 { return cheapest }
 
-  deals = Set.of(cheapest.deals.map(deal => deal.promotion))
-  old_discount = purchased.difference(deals)
-  discounts = old_discount.union(used_in(cheapest).difference(deals))
-  picks_by_deal = cheapest.plan.group_by(pick => pick.deal)
-  bought = dearest_first(order)
-  var picks = List<Pick>(), subtotal: Money = cheapest.subtotal
-  for section in smallest_first(bought, cheapest.deals) {
-    own_picks = section.deals.flat_map(deal => picks_by_deal.get(deal) else [])
-    first = Share(own_picks, section, cheapest.lines, cheapest.deals)
-    old_deals = if at_purchase is none {
-      used_when_bought(first, section, bought, cheapest, edit steps_left)
-    } else {
-      promotions_of(section, cheapest.deals).intersection(purchased)
-    }
-
-    shown = favor_in_section(first, section, cheapest, old_deals, edit steps_left, share => {
-      is_as_cheap(subtotal + first.saving - share.saving, discounts, cheapest, promotions)
-    })
-
-    subtotal += first.saving - shown.saving
-    picks.append(shown.picks)
-  }
-
-  keeps_discount = is_as_cheap(subtotal, old_discount, cheapest, promotions)
-  offered = deals.union(if keeps_discount { old_discount } else { discounts })
-  pricing = price_by(Found { picks, steps: limit - steps_left }, kept, only(promotions, offered))
+  purchase = Purchase { lines: dearest_first(order), is_priced: at_purchase is not none, used }
+  goal = Goal(cheapest, purchase, promotions)
+  (picks, subtotal) = favor_deals(cheapest, purchase, goal, edit steps_left)
+  found = Found { picks, steps: limit - steps_left }
+  pricing = price_by(found, kept, promotions, discounts: goal.discount_to_show(subtotal))
   if pricing.total != cheapest.total { panic("a tie shouldn't change the price") }
   pricing
 }
 
 pub spec fn is_priced_under_some(pricing: Pricing, kept: [Line], promotions: [Promotion]) -> Bool {
-  any offered: Set<Size> {
-    any found: Found { price_by(found, kept, only(promotions, offered)) == pricing }
+  any discounts: Selection {
+    any found: Found { price_by(found, kept, promotions, discounts) == pricing }
   }
 }
 
+// The positions of the promotions that are known to have applied.
+fn used_in(pricing: Pricing?) -> Set<Size> {
+  claim every at: Size {
+    result.has(at)
+      == (pricing is some(known) and known.applied.any(applied => applied.promotion == at))
+  }
+
+  known = pricing else return Set()
+  Set.of(known.applied.map(applied => applied.promotion))
+}
+
+// The whole order, from the dearest down, and the promotions that applied to it if it was priced.
+data Purchase { lines: List<Line>, is_priced: Bool, used: Set<Size> }
+
 // A hard section may use up the steps, so the others go before it.
-fn smallest_first(basket: [Line], deals: [Deal]) -> List<Section> {
-  sections_of(basket, deals).sorted_by(section => {
-    section.deals.size * section.lines.sum(line => Int(basket[line].quantity))
+fn Purchase.sections_by_size(self, deals: [Deal]) -> List<Section> {
+  sections_of(@lines, deals).sorted_by(section => {
+    section.deals.size * section.lines.sum(line => Int(@lines[line].quantity))
   })
 }
 
-fn promotions_of(section: Section, deals: [Deal]) -> Set<Size> {
-  Set.of(section.deals.map(at => deals[at].promotion))
+fn Purchase.deals_used_in(self, section: Section, deals: [Deal]) -> Set<Size> {
+  Set.of(section.deals.map(at => deals[at].promotion).filter(promotion => @used.has(promotion)))
 }
 
 // One section of an order that's too complex can often be priced by itself. If it can't, or there's
 // no tie for it to decide, the deals that are used now stand in for the purchase's.
-fn used_when_bought(
-  now: Share,
+fn Purchase.work_out_deals_used_in(
+  self,
   section: Section,
-  bought: [Line],
+  now: SectionPlan,
   cheapest: Pricing,
   edit steps_left: Int,
 ) -> Set<Size> {
-  is_whole = section.lines.all(at => cheapest.lines[at] == bought[at])
-  if is_whole or now.used.is_empty() { return Set.of(now.used) }
-  offered = promotions_of(section, cheapest.deals)
-  Set.of((best_share(section, offered, bought, cheapest.deals, edit steps_left) else now).used)
+  used_now = now.used(cheapest.deals)
+  is_whole = section.lines.all(at => cheapest.lines[at] == @lines[at])
+  if is_whole or used_now.is_empty() { return Set.of(used_now) }
+  then = search(section, :all, @lines, cheapest.deals, edit steps_left) else return Set.of(used_now)
+  Set.of(then.used(cheapest.deals))
 }
 
-// Whether the best of these threshold discounts brings the subtotal down to the cheapest price.
-fn is_as_cheap(
-  subtotal: Money,
-  discounts: Set<Size>,
+// The price that a tie has to reach, and the two threshold discounts that it may use to get there.
+// Each list has at most one, since they don't stack.
+data Goal { shelf: Amount, total: Amount, at_purchase: List<Discount>, in_cheapest: List<Discount> }
+
+data Discount { promotion: Size, terms: Promotion }
+
+fn Goal.new(cheapest: Pricing, purchase: Purchase, promotions: [Promotion]) -> Goal {
+  Goal {
+    shelf: cheapest.shelf,
+    total: cheapest.total,
+    at_purchase: discounts_among(purchase.used.keys(), promotions),
+    in_cheapest: discounts_among(cheapest.applied.map(applied => applied.promotion), promotions),
+  }
+}
+
+fn discounts_among(used: [Size], promotions: [Promotion]) -> List<Discount> {
+  used
+    .filter(at => promotions[at] is :amount_off(_) | :percent_off(_))
+    .map(at => Discount { promotion: at, terms: promotions[at] })
+}
+
+fn Goal.is_met(self, subtotal: Amount) -> Bool {
+  @is_met_with(@at_purchase, subtotal) or @is_met_with(@in_cheapest, subtotal)
+}
+
+fn Goal.is_met_with(self, discounts: [Discount], subtotal: Amount) -> Bool {
+  subtotal <= @total
+    or discounts.any(discount => subtotal - discount.terms.discount(@shelf, subtotal) <= @total)
+}
+
+fn Goal.discount_to_show(self, subtotal: Amount) -> Selection {
+  shown = if @is_met_with(@at_purchase, subtotal) { @at_purchase } else { @in_cheapest }
+  :only(Set.of(shown.map(discount => discount.promotion)))
+}
+
+// Settles each section's ties in turn. Returns the plan, and the price after its deals.
+fn favor_deals(
   cheapest: Pricing,
-  promotions: [Promotion],
-) -> Bool {
-  most_off = discounts.map(at => promotions[at].discount(cheapest.shelf, subtotal)).max() else 0
-  subtotal - most_off == cheapest.total
-}
+  purchase: Purchase,
+  goal: Goal,
+  edit steps_left: Int,
+) -> (List<Pick>, Amount) {
+  Pricing { lines, deals, .. } = cheapest
+  first_picks = cheapest.plan.group_by(pick => pick.deal)
+  var picks_by_deal = List.filled(deals.size, List<Pick>()), subtotal = cheapest.subtotal
+  for section in purchase.sections_by_size(deals) {
+    first = SectionPlan { takings: takings_of(section.deals, first_picks, lines, deals), steps: 0 }
+    favored = if purchase.is_priced {
+      purchase.deals_used_in(section, deals)
+    } else {
+      purchase.work_out_deals_used_in(section, first, cheapest, edit steps_left)
+    }
 
-// One section's part of a plan. `used` has the promotions that save something.
-data Share { picks: List<Pick>, used: List<Size>, saving: Money }
+    without_section = subtotal + first.saving()
+    shown = favor_in_section(first, section, cheapest, favored, edit steps_left, plan => {
+      goal.is_met(without_section - plan.saving())
+    })
 
-fn Share.new(take picks: List<Pick>, section: Section, basket: [Line], deals: [Deal]) -> Share {
-  claim every promotion in result.used {
-    any at in section.deals { deals.get(at)?.promotion == promotion }
+    subtotal = without_section - shown.saving()
+    for taking in shown.takings { picks_by_deal[taking.deal] = taking.picks }
   }
 
-  var used = List<Size>(), total: Money = 0
-  for at in section.deals {
-    saving = deals[at].saving(picks.filter(pick => pick.deal == at), basket)
-    if saving > 0 { used.push(deals[at].promotion) }
-    total += saving
-  }
-
-  Share { picks, used, saving: total }
+  (picks_by_deal.flat_map(picks => picks), subtotal)
 }
 
 // Drops each of the section's new deals that it can do without.
 fn favor_in_section(
-  first: Share,
+  first: SectionPlan,
   section: Section,
   cheapest: Pricing,
-  purchased: Set<Size>,
+  favored: Set<Size>,
   edit steps_left: Int,
-  ties: fn(Share) -> Bool,
-) -> Share {
+  ties: fn(SectionPlan) -> Bool,
+) -> SectionPlan {
   // A new deal is only shown if the purchase's didn't tie by themselves, or the steps ran out.
-  claim every promotion in result.used { purchased.has(promotion) }
-    or any best_share(offered: tried) returned found {
-      tried == purchased and not (found is some(alone) and ties(alone))
+  claim every promotion in result.used(cheapest.deals) { favored.has(promotion) }
+    or any search(offered: tried) returned found {
+      tried == :only(favored) and not (found is some(alone) and ties(alone))
     }
 
-  newcomers = first.used.filter(promotion => not purchased.has(promotion))
+  Pricing { lines, deals, .. } = cheapest
+  newcomers = first.used(deals).filter(promotion => not favored.has(promotion))
   if newcomers.is_empty() { return first }
-  alone = best_share(section, purchased, cheapest.lines, cheapest.deals, edit steps_left)
-    else return first
+  alone = search(section, :only(favored), lines, deals, edit steps_left) else return first
   if ties(alone) { return alone }
   if newcomers.size == 1 { return first }
 
   // The choice only narrows, so a newcomer that's needed once stays needed.
   var shown = first
   for doubted in newcomers {
-    var offered = purchased.union(Set.of(shown.used))
+    var offered = favored.union(Set.of(shown.used(deals)))
     if not offered.has(doubted) { continue }
     offered.swap_remove(doubted)
-    without =
-      best_share(section, offered, cheapest.lines, cheapest.deals, edit steps_left) else break
+    without = search(section, :only(offered), lines, deals, edit steps_left) else break
     if ties(without) { shown = without }
   }
 
   shown
 }
 
-// The section's best share under just these promotions, or none if the steps run out.
-fn best_share(
+// A search that runs out of steps returns none, and leaves no steps for the next.
+fn search(
   section: Section,
-  offered: Set<Size>,
+  offered: Selection,
   basket: [Line],
   deals: [Deal],
   edit steps_left: Int,
-) -> Share? {
-  claim if result is some(share) {
-    every promotion in share.used { offered.has(promotion) }
-  }
-
-  rivals = section.deals.filter(at => offered.has(deals[at].promotion))
-  lines = section.lines.map(at => basket[at])
-  found = best_plan(lines, rivals.map(at => deals[at]), steps_left) catch _ {
+) -> SectionPlan? {
+  plan = best_section_plan(section, offered, basket, deals, steps_left) catch _ {
     steps_left = 0
     return none
   }
 
-  picks = found.picks.map(pick => Pick {
-    ..pick,
-    deal: rivals[pick.deal],
-    line: section.lines[pick.line],
-  })
-
-  steps_left -= found.steps + steps_to_check(picks, basket, deals)
-  if steps_left < 0 { return none }
-  Share(picks, Section { lines: section.lines, deals: rivals }, basket, deals)
-}
-
-// The positions of the promotions that applied.
-fn used_in(pricing: Pricing) -> Set<Size> {
-  claim every at: Size {
-    result.has(at) == pricing.applied.any(applied => applied.promotion == at)
-  }
-
-  Set.of(pricing.applied.map(applied => applied.promotion))
-}
-
-// A discount of nothing stands in for each of the others, so that these keep their positions.
-fn only(promotions: [Promotion], offered: Set<Size>) -> List<Promotion> {
-  claim result.size == promotions.size and every at, promotion in promotions {
-    if offered.has(at) {
-      result[at] == promotion
-    } else {
-      result[at] is :amount_off(stand_in) and stand_in.amount == 0
-    }
-  }
-
-  List.filled_by(promotions.size, at => {
-    if offered.has(at) {
-      promotions[at]
-    } else {
-      :amount_off(AmountOff { name: "", above: 0, amount: 0 })
-    }
-  })
+  steps_left -= plan.steps
+  plan
 }
