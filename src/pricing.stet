@@ -104,9 +104,10 @@ pub fn price_by(
 
   claim result.lists_each_once()
 
-  // The lines and deals that it keeps are the ones that it priced.
+  // The lines, deals and steps that it keeps are the ones that it was given.
   claim result.lines == dearest_first(basket)
     and result.deals == deals_among(promotions)
+    and result.steps == found.steps
     and result.adds_up()
 
   shelf = shelf_total(basket) else panic("an order's total is checked when it's read")
