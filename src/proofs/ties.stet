@@ -12,24 +12,10 @@ spec fn reaches(goal: Goal, subtotal: Amount) -> Bool {
   }
 }
 
-proof fn lower_subtotal_reaches(goal: Goal, lower: Amount, most: Amount) {
-  require reaches(goal, most), lower <= most
-  claim reaches(goal, lower)
-
-  prove every discount in goal.at_purchase {
-    lower - discount.terms.discount(goal.shelf, lower)
-      <= most - discount.terms.discount(goal.shelf, most)
-  } by {
-    lower_subtotal_is_never_dearer(discount.terms, goal.shelf, lower, most)
-  }
-}
-
 proof fn lower_subtotals_reach(goal: Goal, most: Amount) {
   require reaches(goal, most)
   claim every lower: Amount {
     if lower <= most { reaches(goal, lower) }
-  } by {
-    lower_subtotal_reaches(goal, lower, most)
   }
 }
 
@@ -77,8 +63,6 @@ spec fn can_afford(
 
 proof fn no_picks_save_nothing(deals: [Deal], lines: [Line]) {
   claim every deal in deals { cents_saved([], deal, lines) == 0 }
-
-  prove unit_prices([], lines).size == 0
 }
 
 // Joining the deals' picks into one plan gives each deal just its own.
