@@ -7,16 +7,18 @@
 part proofs/ties
 
 import ./deals { Deal, Pick, deals_among }
+import ./goal { Goal, lower_subtotals_reach, reaches }
 import ./money { Amount }
 import ./order { Line }
 import ./plans { Found, steps_to_check }
 import ./pricing { Pricing, dearest_first, price_by }
-import ./promotions { Promotion, Selection, lower_subtotal_is_never_dearer }
-import ./rules { cents_saved, has_dearest_first, share_of, unit_prices }
+import ./promotions { Promotion, Selection }
+import ./purchase { Purchase, used_in }
+import ./rules { cents_saved, has_dearest_first, share_of }
 import ./section_plans {
   SectionPlan, best_section_plan, cents_saved_in, search_section, section_plan_in,
 }
-import ./sections { Section, sections_of }
+import ./sections { Section }
 
 // Returns a pricing of the kept items that's as cheap as `cheapest`, and would cost more without
 // any one of its promotions that didn't apply at purchase. If that takes more than `limit` steps to
@@ -79,8 +81,8 @@ pub spec fn is_priced_under_some(pricing: Pricing, kept: [Line], promotions: [Pr
   }
 }
 
-// Whether the purchase's promotions reach the cheapest price. Each section loses something, or
-// nothing, by keeping to the purchase's deals, and then the purchase's discount comes off.
+// Whether the purchase's promotions reach the cheapest price. Each section is searched under just
+// the purchase's deals, and may save less. Then the purchase's discount comes off.
 spec fn are_enough(purchase: Purchase, cheapest: Pricing, promotions: [Promotion]) -> Bool {
   any losses: Losses {
     subtotal = losses.subtotal
@@ -92,7 +94,7 @@ spec fn are_enough(purchase: Purchase, cheapest: Pricing, promotions: [Promotion
   }
 }
 
-// The cents that each section loses, and the price after deals that this leaves.
+// How many cents less each section saves, and the price after deals that this leaves.
 spec data Losses { cents: List<Size>, subtotal: Amount }
 
 spec fn are_losses(losses: Losses, purchase: Purchase, cheapest: Pricing) -> Bool {
@@ -104,7 +106,7 @@ spec fn are_losses(losses: Losses, purchase: Purchase, cheapest: Pricing) -> Boo
     }
 }
 
-// With any limit that lets the search finish.
+// It doesn't matter what limit the search has, so long as it finishes.
 spec fn loses_at_most(cents: Int, section: Section, purchase: Purchase, cheapest: Pricing) -> Bool {
   offered = Selection.only(purchase.deals_used_in(section, cheapest.deals))
   every limit: Int {
@@ -112,112 +114,6 @@ spec fn loses_at_most(cents: Int, section: Section, purchase: Purchase, cheapest
       cents_saved_in(section, cheapest) - alone.saving.units <= cents
     }
   }
-}
-
-// The positions of the promotions that are known to have applied.
-fn used_in(pricing: Pricing?) -> Set<Size> {
-  claim every at: Size {
-    result.has(at)
-      == (pricing is some(known) and known.applied.any(applied => applied.promotion == at))
-  }
-
-  known = pricing else return Set()
-  Set.of(known.applied.map(applied => applied.promotion))
-}
-
-// The whole order, from the dearest down, and the promotions that applied to it if it was priced.
-type Purchase { lines: List<Line>, is_priced: Bool, used: Set<Size> }
-  claim has_dearest_first(@lines)
-
-fn Purchase.new(order: [Line], pricing: Pricing?) -> Purchase {
-  Purchase { lines: dearest_first(order), is_priced: pricing is not none, used: used_in(pricing) }
-}
-
-// A hard section may use up the steps, so the others go before it.
-fn Purchase.sections_by_size(self, deals: [Deal]) -> List<Section> {
-  sections_of(@lines, deals).sorted_by(section => {
-    section.deals.size * section.lines.sum(line => Int(@lines[line].quantity))
-  })
-}
-
-fn Purchase.deals_used_in(self, section: Section, deals: [Deal]) -> Set<Size> {
-  claim every promotion: Size {
-    if result.has(promotion) { @used.has(promotion) }
-  }
-
-  Set.of(section.deals.map(at => deals[at].promotion).filter(promotion => @used.has(promotion)))
-}
-
-// The section's deals at purchase. If the whole order is too complex, one section can often be
-// priced by itself. If it can't, or there's no tie for it to decide, the deals that are used now
-// stand in for the purchase's.
-fn Purchase.deals_to_favor(
-  self,
-  section: Section,
-  now: SectionPlan,
-  cheapest: Pricing,
-  edit steps_left: Int,
-) -> Set<Size> {
-  claim if old steps_left <= 0 { steps_left <= 0 }
-  claim if @is_priced { identical(result, @deals_used_in(section, cheapest.deals)) }
-
-  if @is_priced { return @deals_used_in(section, cheapest.deals) }
-  used_now = now.used(cheapest.deals)
-  is_whole = section.lines.all(at => cheapest.lines[at] == @lines[at])
-  if is_whole or used_now.is_empty() { return Set.of(used_now) }
-  then = search_section(section, :all, @lines, cheapest.deals, edit steps_left)
-    else return Set.of(used_now)
-  Set.of(then.used(cheapest.deals))
-}
-
-// The price that a tie has to reach, and the two threshold discounts that it may use to get there.
-// Each list has at most one, since they don't stack.
-data Goal { shelf: Amount, total: Amount, at_purchase: List<Discount>, in_cheapest: List<Discount> }
-
-data Discount { promotion: Size, terms: Promotion }
-
-fn Goal.new(cheapest: Pricing, purchase: Purchase, promotions: [Promotion]) -> Goal {
-  claim every discount in result.at_purchase { purchase.used.has(discount.promotion) }
-
-  Goal {
-    shelf: cheapest.shelf,
-    total: cheapest.total,
-    at_purchase: discounts_among(purchase.used.keys(), promotions),
-    in_cheapest: discounts_among(cheapest.applied.map(applied => applied.promotion), promotions),
-  }
-}
-
-fn discounts_among(used: [Size], promotions: [Promotion]) -> List<Discount> {
-  claim every discount in result { used.has(discount.promotion) }
-  claim every at, terms in promotions {
-    if used.has(at) and terms is :amount_off(_) | :percent_off(_) {
-      result.any(discount => discount.terms == terms)
-    }
-  }
-
-  used
-    .filter(at => promotions[at] is :amount_off(_) | :percent_off(_))
-    .map(at => Discount { promotion: at, terms: promotions[at] })
-}
-
-fn Goal.is_met(self, subtotal: Amount) -> Bool {
-  @is_met_with(@at_purchase, subtotal) or @is_met_with(@in_cheapest, subtotal)
-}
-
-fn Goal.is_met_with(self, discounts: [Discount], subtotal: Amount) -> Bool {
-  subtotal <= @total
-    or discounts.any(discount => subtotal - discount.terms.discount(@shelf, subtotal) <= @total)
-}
-
-fn Goal.discount_to_show(self, subtotal: Amount) -> Selection {
-  claim if reaches(self, subtotal) {
-    every at: Size {
-      if result.has(at) { @at_purchase.any(discount => discount.promotion == at) }
-    }
-  }
-
-  shown = if @is_met_with(@at_purchase, subtotal) { @at_purchase } else { @in_cheapest }
-  :only(Set.of(shown.map(discount => discount.promotion)))
 }
 
 // Settles each section's ties in turn. Returns the plan, and the price after its deals.

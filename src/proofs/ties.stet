@@ -5,20 +5,6 @@ spec fn is_witness(losses: Losses, purchase: Purchase, cheapest: Pricing, goal: 
   purchase.is_priced and are_losses(losses, purchase, cheapest) and reaches(goal, losses.subtotal)
 }
 
-// Whether the purchase's discount brings this subtotal down to the goal.
-spec fn reaches(goal: Goal, subtotal: Amount) -> Bool {
-  subtotal <= goal.total or any discount in goal.at_purchase {
-    subtotal - discount.terms.discount(goal.shelf, subtotal) <= goal.total
-  }
-}
-
-proof fn lower_subtotals_reach(goal: Goal, most: Amount) {
-  require reaches(goal, most)
-  claim every lower: Amount {
-    if lower <= most { reaches(goal, lower) }
-  }
-}
-
 proof fn sum_of_first(cents: [Size], at: Int) {
   require 0 <= at < cents.size
   claim cents[..at + 1].sum() == cents[..at].sum() + cents[at] <= cents.sum()
