@@ -23,7 +23,9 @@ pub fn Purchase.sections_by_size(self, deals: [Deal]) -> List<Section> {
 
 pub fn Purchase.deals_used_in(self, section: Section, deals: [Deal]) -> Set<Size> {
   claim every promotion: Size {
-    if result.has(promotion) { @used.has(promotion) }
+    result.has(promotion)
+      == (@used.has(promotion)
+        and any at in section.deals { deals.get(at)?.promotion == promotion })
   }
 
   Set.of(section.deals.map(at => deals[at].promotion).filter(promotion => @used.has(promotion)))
