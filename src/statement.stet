@@ -5,7 +5,7 @@ import ./money { Money }
 import ./order { Item, Line }
 import ./pricing { Applied, Pricing }
 import ./sale { Sale, Visit }
-import ./settlement { Settlement, TaxPart }
+import ./settlement { Settlement }
 import ./tax { Levy, total_tax }
 
 pub fn statement(sale: Sale, returning: [Item], settlement: Settlement) -> Text {
@@ -26,7 +26,7 @@ pub fn statement(sale: Sale, returning: [Item], settlement: Settlement) -> Text 
     + set_apart(tax_section(settlement))
     + "\n"
     + totals_section(sale, settlement)
-    + set_apart(remarks_section(sale, settlement))
+    + set_apart(notes_section(sale, settlement))
     + set_apart(record_section(returning, settlement))
 }
 
@@ -177,146 +177,155 @@ fn levy_row(levy: Levy) -> List<Text> {
 }
 
 fn totals_section(sale: Sale, settlement: Settlement) -> Text {
-  claim if settlement.tax is some(tax) { result == taxed_totals(sale, settlement, tax) }
-  claim if settlement.tax is none { result == untaxed_totals(sale, settlement) }
-
-  match settlement.tax {
-    some(tax) => taxed_totals(sale, settlement, tax)
-    none => untaxed_totals(sale, settlement)
-  }
-}
-
-fn taxed_totals(sale: Sale, settlement: Settlement, tax: TaxPart) -> Text {
-  // The last row goes by the whole refund, and its tax is negative if that moves the other way.
   spec due = settlement.total_refund
   spec earlier = settlement.refunded_earlier
-  claim result
-    == unicode.format_table(
-      [
-        ["Totals:", "With tax", "Of which tax"],
-        ["Paid", "{sale.paid}", "{tax.paid}"],
-        ["Price of kept items", "{settlement.kept_price()}", "{total_tax(tax.levies)}"],
-      ]
-        + (if settlement.delivery is some(charged) {
-          [["Delivery", "{charged}", "0.00"]]
-        } else {
-          []
-        })
-        + [
-          ["Total refund", "{due}", "{tax.total_refund}"],
-          ["Refunded earlier", "{earlier}", "{tax.refunded_earlier}"],
-          if earlier > due {
-            ["CUSTOMER OWES BACK", "{earlier - due}", "{tax.refunded_earlier - tax.total_refund}"]
-          } else {
-            ["REFUND NOW", "{due - earlier}", "{tax.total_refund - tax.refunded_earlier}"]
-          },
-        ],
-      [:left, :right, :right],
-    )
 
-  tax_now: Money = if settlement.refund_now < 0 { -tax.refund_now } else { tax.refund_now }
+  // The customer is told that they owe money just when they've had too much back, and by how much.
+  claim if settlement.tax is none {
+    result
+      == unicode.format_table(
+        [["Paid", "{sale.paid}"], ["Price of kept items", "{settlement.pricing.total}"]]
+          + (if settlement.delivery is some(charged) { [["Delivery", "{charged}"]] } else { [] })
+          + [
+            ["Total refund", "{due}"],
+            ["Refunded earlier", "{earlier}"],
+            if earlier > due {
+              ["CUSTOMER OWES BACK", "{earlier - due}"]
+            } else {
+              ["REFUND NOW", "{due - earlier}"]
+            },
+          ],
+        [:left, :right],
+      )
+  }
+
+  // The last row goes by the whole refund, and its tax is negative if that moves the other way.
+  claim if settlement.tax is some(tax) {
+    result
+      == unicode.format_table(
+        [
+          ["Totals:", "With tax", "Of which tax"],
+          ["Paid", "{sale.paid}", "{tax.paid}"],
+          ["Price of kept items", "{settlement.kept_price()}", "{total_tax(tax.levies)}"],
+        ]
+          + (if settlement.delivery is some(charged) {
+            [["Delivery", "{charged}", "0.00"]]
+          } else {
+            []
+          })
+          + [
+            ["Total refund", "{due}", "{tax.total_refund}"],
+            ["Refunded earlier", "{earlier}", "{tax.refunded_earlier}"],
+            if earlier > due {
+              ["CUSTOMER OWES BACK", "{earlier - due}", "{tax.refunded_earlier - tax.total_refund}"]
+            } else {
+              ["REFUND NOW", "{due - earlier}", "{tax.total_refund - tax.refunded_earlier}"]
+            },
+          ],
+        [:left, :right, :right],
+      )
+  }
+
+  rows = total_rows(sale, settlement)
+  if settlement.tax is none {
+    return unicode.format_table(rows.map(row => [row[0], row[1]]), [:left, :right])
+  }
+
+  heading: List<List<Text>> = [["Totals:", "With tax", "Of which tax"]]
+  unicode.format_table(heading + rows, [:left, :right, :right])
+}
+
+// Each row has a label, an amount and the part of it that's tax, which an untaxed sale doesn't
+// show.
+fn total_rows(sale: Sale, settlement: Settlement) -> List<List<Text>> {
+  tax = settlement.tax
   var rows: List<List<Text>> = [
-    ["Totals:", "With tax", "Of which tax"],
-    ["Paid", "{sale.paid}", "{tax.paid}"],
-    ["Price of kept items", "{settlement.kept_price()}", "{total_tax(tax.levies)}"],
+    total_row("Paid", sale.paid, tax?.paid),
+    total_row(
+      "Price of kept items",
+      settlement.kept_price(),
+      tax.map(part => total_tax(part.levies)),
+    ),
   ]
 
   if settlement.delivery is some(delivery) { rows.push(["Delivery", "{delivery}", "0.00"]) }
-  rows.push(["Total refund", "{settlement.total_refund}", "{tax.total_refund}"])
-  rows.push(["Refunded earlier", "{settlement.refunded_earlier}", "{tax.refunded_earlier}"])
-  rows.push([last_label(settlement), "{settlement.refund_now.abs()}", "{tax_now}"])
-  unicode.format_table(rows, [:left, :right, :right])
+  rows.push(total_row("Total refund", settlement.total_refund, tax?.total_refund))
+  rows.push(total_row("Refunded earlier", settlement.refunded_earlier, tax?.refunded_earlier))
+  rows.push(
+    if settlement.refund_now < 0 {
+      total_row("CUSTOMER OWES BACK", -settlement.refund_now, tax.map(part => -part.refund_now))
+    } else {
+      total_row("REFUND NOW", settlement.refund_now, tax?.refund_now)
+    }
+  )
+
+  rows
 }
 
-fn untaxed_totals(sale: Sale, settlement: Settlement) -> Text {
-  // The customer is told that they owe money just when they've had too much back, and by how much.
-  spec due = settlement.total_refund
-  spec earlier = settlement.refunded_earlier
-  claim result
-    == unicode.format_table(
-      [["Paid", "{sale.paid}"], ["Price of kept items", "{settlement.pricing.total}"]]
-        + (if settlement.delivery is some(charged) { [["Delivery", "{charged}"]] } else { [] })
-        + [
-          ["Total refund", "{due}"],
-          ["Refunded earlier", "{earlier}"],
-          if earlier > due {
-            ["CUSTOMER OWES BACK", "{earlier - due}"]
-          } else {
-            ["REFUND NOW", "{due - earlier}"]
-          },
-        ],
-      [:left, :right],
-    )
+fn total_row(label: Str, amount: Money, tax: Money?) -> List<Text> {
+  [label, "{amount}", "{tax else 0}"]
+}
 
-  var rows: List<List<Text>> = [
-    ["Paid", "{sale.paid}"],
-    ["Price of kept items", "{settlement.pricing.total}"],
+fn notes_section(sale: Sale, settlement: Settlement) -> Text {
+  notes = notes_on_payment(sale, settlement)
+    + notes_on_refund(sale, settlement)
+    + notes_on_visits(sale, settlement)
+  notes.map(note => "Note: {note}.\n").join("")
+}
+
+// Points out a payment that isn't what the whole order comes to, or that couldn't be checked.
+fn notes_on_payment(sale: Sale, settlement: Settlement) -> List<Text> {
+  whole = settlement.at_purchase else return [
+    "the whole order is too complex to price, so the deals at purchase aren't known",
+    "the payment wasn't checked, so compare it with the receipt",
   ]
 
-  if settlement.delivery is some(delivery) { rows.push(["Delivery", "{delivery}"]) }
-  rows.push(["Total refund", "{settlement.total_refund}"])
-  rows.push(["Refunded earlier", "{settlement.refunded_earlier}"])
-  rows.push([last_label(settlement), "{settlement.refund_now.abs()}"])
-  unicode.format_table(rows, [:left, :right])
-}
-
-fn last_label(settlement: Settlement) -> Str {
-  if settlement.refund_now < 0 { "CUSTOMER OWES BACK" } else { "REFUND NOW" }
-}
-
-// Explains the figures that a customer is likely to question.
-fn remarks_section(sale: Sale, settlement: Settlement) -> Text {
-  var remarks = ""
-  match settlement.at_purchase {
-    some(whole) => {
-      in_all = whole.total + (settlement.tax?.at_purchase else 0) + (sale.delivery else 0)
-      if sale.paid != in_all {
-        remarks.add("Note: the whole order prices at {in_all}, but {sale.paid} was paid.\n")
-      }
-    }
-    none => remarks.add(
-      "Note: the whole order is too complex to price, so the deals at purchase aren't known.\n"
-        + "Note: the payment wasn't checked, so compare it with the receipt.\n"
-    )
+  var notes = List<Text>()
+  in_all = whole.total + (settlement.tax?.at_purchase else 0) + (sale.delivery else 0)
+  if sale.paid != in_all {
+    notes.push("the whole order prices at {in_all}, but {sale.paid} was paid")
   }
 
   if settlement.tax is some(tax) and tax.at_purchase is some(due) and due != tax.paid {
-    remarks.add("Note: the whole order's tax comes to {due}, but {tax.paid} was charged.\n")
+    notes.push("the whole order's tax comes to {due}, but {tax.paid} was charged")
   }
 
+  notes
+}
+
+// Explains the figures that a customer is likely to question.
+fn notes_on_refund(sale: Sale, settlement: Settlement) -> List<Text> {
+  var notes = List<Text>()
   if settlement.kept_price() + (settlement.delivery else 0) > sale.paid {
-    remarks.add(
-      "Note: the kept items cost more than was paid, so the total refund stops at 0.00.\n"
-    )
+    notes.push("the kept items cost more than was paid, so the total refund stops at 0.00")
   }
 
   if settlement.refund_now < 0 {
-    remarks.add("Note: the earlier refunds come to more than the total refund that's now due.\n")
+    notes.push("the earlier refunds come to more than the total refund that's now due")
   }
 
-  remarks + doubts_about_visits(sale, settlement)
+  notes
 }
 
 // Points out earlier visits that were probably recorded wrongly. Their amounts still count.
-fn doubts_about_visits(sale: Sale, settlement: Settlement) -> Text {
-  var doubts = ""
+fn notes_on_visits(sale: Sale, settlement: Settlement) -> List<Text> {
+  var notes = List<Text>()
   if sale.tax_paid is not none and sale.returns.any(visit => visit.tax is none) {
-    doubts.add("Note: an earlier visit has no \"tax\", so its tax is counted as 0.00.\n")
+    notes.push(`an earlier visit has no "tax", so its tax is counted as 0.00`)
   }
 
   refunded = settlement.refunded_earlier
   if refunded > sale.paid {
-    doubts.add("Note: the earlier refunds come to {refunded}, but only {sale.paid} was paid.\n")
+    notes.push("the earlier refunds come to {refunded}, but only {sale.paid} was paid")
   }
 
   if settlement.tax is some(tax) and tax.refunded_earlier > tax.paid {
-    doubts.add(
-      "Note: the earlier refunds' tax comes to {tax.refunded_earlier}, "
-        + "but only {tax.paid} was charged.\n"
+    notes.push(
+      "the earlier refunds' tax comes to {tax.refunded_earlier}, but only {tax.paid} was charged"
     )
   }
 
-  doubts
+  notes
 }
 
 // The entry that the next visit needs in the sale file, unless there's nothing to record.
