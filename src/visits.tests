@@ -144,71 +144,6 @@ fn bring_some_back(edit kept: List<Line>, edit rng: random.Rng) -> Text {
   arguments
 }
 
-// Returns some of the kept units, and pastes the printed entry into the file. `held` is what the
-// customer has had back so far.
-fn visit(edit sale: SaleFile, edit kept: List<Line>, edit held: Money, edit rng: random.Rng) {
-  arguments = bring_some_back(edit kept, edit rng)
-  run = run_command(arguments, input: sale.text())
-  expect run.exit_code == 0 and run.stderr == ""
-  sections = sections_of(run.stdout)
-  expect_kept(sections[0], kept)
-  expect_deals(sections[1], sale, kept)
-
-  price = model.cheapest_price(kept, sale.promotions)
-  delivery = sale.delivery_on(kept)
-  due = max(sale.paid - price - delivery, 0)
-  var totals: List<Text> = [
-    "Paid {sale.paid}",
-    "Price of kept items {price}",
-    "Total refund {due}",
-    "Refunded earlier {held}",
-    if held > due { "CUSTOMER OWES BACK {held - due}" } else { "REFUND NOW {due - held}" },
-  ]
-
-  if sale.delivery is not none { totals.insert(2, "Delivery {delivery}") }
-  expect sections[2] == totals
-
-  expect run.stdout.contains("Note: the whole order")
-    == (sale.paid != model.cheapest_price(sale.order, sale.promotions) + (sale.delivery else 0))
-  expect run.stdout.contains("Note: the kept items cost more") == (price + delivery > sale.paid)
-  expect run.stdout.contains("Note: the earlier refunds come to more") == (held > due)
-  expect doubts_in(run.stdout) == expected_doubts(sale, Held { money: held })
-
-  has_entry = arguments != "-" or held != due
-  expect run.stdout.contains("add this to the sale's") == has_entry
-  if has_entry { sale.entries.push(sections[sections.size - 1][1]) }
-  held = due
-
-  // Now and then, a clerk hands out too much.
-  if rng.chance(0.2) {
-    extra = Money.units(rng.between(1, 500))
-    sale.entries.push("\{\"items\": [], \"refunded\": {extra}}")
-    held += extra
-  }
-}
-
-test "every statement on the way to a full return agrees with the model" (seed: u64)
-    with scenarios {
-  var rng = random.new(seed)
-  order = model.random_order(edit rng)
-  promotions = model.random_promotions(edit rng)
-  paid = if rng.chance(0.7) {
-    model.cheapest_price(order, promotions)
-  } else {
-    Money.units(rng.below(5000))
-  }
-
-  scenarios.run(main.main, autostart: false, () => {
-    for is_delivered in [false, true] {
-      var sale = SaleFile { order, paid, promotions, entries: [] }
-      var kept = copy order, held: Money = 0
-      if is_delivered { sale.add_random_delivery(edit rng) }
-      while kept.any(line => line.quantity > 0) { visit(edit sale, edit kept, edit held, edit rng) }
-      visit(edit sale, edit kept, edit held, edit rng)
-    }
-  })
-}
-
 // The model's tax on what's kept. It has to ask the real code which combination is shown.
 fn levies_for(sale: SaleFile, kept: [Line]) -> List<Levy> {
   whole = pricing.price(sale.order, sale.promotions)
@@ -225,95 +160,155 @@ fn expect_levies(section: [Text], levies: [Levy]) {
     == levies.map(levy => "{F64(levy.rate.units) / 1000}% {levy.taxable} {levy.tax}")
 }
 
-// What the customer has had back so far, and the part of it that was tax.
-data Held { money: Money = 0, tax: Money = 0 }
+// An amount, and the part of it that's tax.
+data WithTax { money: Money = 0, tax: Money = 0 }
 
-fn doubts_in(statement: Str) -> List<Text> {
-  sections_of(statement)
-    .flat_map(section => section)
-    .filter(line => line.contains("an earlier visit") or line.contains("but only"))
+// The models' price for some of the sale's items, without delivery.
+fn SaleFile.price_of(self, lines: [Line]) -> WithTax {
+  tax = if @tax_paid is none { Money(0) } else { tax_for(self, lines) }
+  WithTax { money: model.cheapest_price(lines, @promotions) + tax, tax }
 }
 
-fn expected_doubts(sale: SaleFile, held: Held) -> List<Text> {
-  var notes = List<Text>()
-  if sale.tax_paid is not none and not sale.entries.all(entry => entry.contains(`"tax"`)) {
-    notes.push(`Note: an earlier visit has no "tax", so its tax is counted as 0.00.`)
-  }
+// `held` is what the customer has had back so far, and `due` is what they should have.
+data Figures { price: WithTax, delivery: Money, due: WithTax, held: WithTax }
 
-  if held.money > sale.paid {
-    notes.push("Note: the earlier refunds come to {held.money}, but only {sale.paid} was paid.")
-  }
-
-  if sale.tax_paid is some(charged) and held.tax > charged {
-    notes.push(
-      "Note: the earlier refunds' tax comes to {held.tax}, but only {charged} was charged."
-    )
-  }
-
-  notes
+fn Figures.new(sale: SaleFile, kept: [Line], held: WithTax) -> Figures {
+  price = sale.price_of(kept)
+  delivery = sale.delivery_on(kept)
+  money = max(sale.paid - price.money - delivery, 0)
+  tax = min(max((sale.tax_paid else 0) - price.tax, 0), money)
+  Figures { price, delivery, due: WithTax { money, tax }, held }
 }
 
-fn taxed_visit(edit sale: SaleFile, edit kept: List<Line>, edit held: Held, edit rng: random.Rng) {
+fn SaleFile.row(self, label: Str, money: Money, tax: Money) -> Text {
+  if @tax_paid is none { "{label} {money}" } else { "{label} {money} {tax}" }
+}
+
+fn expected_totals(sale: SaleFile, figures: Figures) -> List<Text> {
+  Figures { price, delivery, due, held } = figures
+  var rows: List<Text> = [
+    sale.row("Paid", sale.paid, sale.tax_paid else 0),
+    sale.row("Price of kept items", price.money, price.tax),
+    sale.row("Total refund", due.money, due.tax),
+    sale.row("Refunded earlier", held.money, held.tax),
+    if held.money > due.money {
+      sale.row("CUSTOMER OWES BACK", held.money - due.money, held.tax - due.tax)
+    } else {
+      sale.row("REFUND NOW", due.money - held.money, due.tax - held.tax)
+    },
+  ]
+
+  if sale.delivery is not none { rows.insert(2, sale.row("Delivery", delivery, 0)) }
+  if sale.tax_paid is not none { rows.insert(0, "Totals: With tax Of which tax") }
+  rows
+}
+
+fn expected_notes(sale: SaleFile, figures: Figures) -> List<Text> {
+  Figures { price, delivery, due, held } = figures
+  whole = sale.price_of(sale.order)
+  in_all = whole.money + (sale.delivery else 0)
+  tax_paid = sale.tax_paid else 0
+  notes: List<(Bool, Text)> = [
+    (in_all != sale.paid, "the whole order prices at {in_all}, but {sale.paid} was paid."),
+    (
+      whole.tax != tax_paid,
+      "the whole order's tax comes to {whole.tax}, but {tax_paid} was charged.",
+    ),
+    (
+      price.money + delivery > sale.paid,
+      "the kept items cost more than was paid, so the total refund stops at 0.00.",
+    ),
+    (
+      held.money > due.money,
+      "the earlier refunds come to more than the total refund that's now due.",
+    ),
+    (
+      sale.tax_paid is not none and not sale.entries.all(entry => entry.contains(`"tax"`)),
+      `an earlier visit has no "tax", so its tax is counted as 0.00.`,
+    ),
+    (
+      held.money > sale.paid,
+      "the earlier refunds come to {held.money}, but only {sale.paid} was paid.",
+    ),
+    (
+      held.tax > tax_paid,
+      "the earlier refunds' tax comes to {held.tax}, but only {tax_paid} was charged.",
+    ),
+  ]
+
+  notes.filter_map(((applies, note)) => if applies { "Note: {note}" } else { none })
+}
+
+// Returns some of the kept units, and pastes the printed entry into the file. `held` is what the
+// customer has had back so far.
+fn visit(edit sale: SaleFile, edit kept: List<Line>, edit held: WithTax, edit rng: random.Rng) {
   arguments = bring_some_back(edit kept, edit rng)
   run = run_command(arguments, input: sale.text())
   expect run.exit_code == 0 and run.stderr == ""
   sections = sections_of(run.stdout)
   expect_kept(sections[0], kept)
   expect_deals(sections[1], sale, kept)
-  expect_levies(sections[2], levies_for(sale, kept))
+  is_taxed = sale.tax_paid is not none
+  if is_taxed { expect_levies(sections[2], levies_for(sale, kept)) }
 
-  tax_paid = sale.tax_paid else panic("the sale is taxed")
-  tax = tax_for(sale, kept)
-  price = model.cheapest_price(kept, sale.promotions) + tax
-  delivery = sale.delivery_on(kept)
-  money_due = max(sale.paid - price - delivery, 0)
-  due = Held { money: money_due, tax: min(max(tax_paid - tax, 0), money_due) }
-  var totals: List<Text> = [
-    "Totals: With tax Of which tax",
-    "Paid {sale.paid} {tax_paid}",
-    "Price of kept items {price} {tax}",
-    "Total refund {due.money} {due.tax}",
-    "Refunded earlier {held.money} {held.tax}",
-    if held.money > due.money {
-      "CUSTOMER OWES BACK {held.money - due.money} {held.tax - due.tax}"
-    } else {
-      "REFUND NOW {due.money - held.money} {due.tax - held.tax}"
-    },
-  ]
+  figures = Figures(sale, kept, held)
+  expect sections[if is_taxed { 3 } else { 2 }] == expected_totals(sale, figures)
+  notes = sections.flat_map(section => section).filter(line => line.contains("Note:"))
+  expect notes == expected_notes(sale, figures)
 
-  if sale.delivery is not none { totals.insert(3, "Delivery {delivery} 0.00") }
-  expect sections[3] == totals
-
-  whole_tax = tax_for(sale, sale.order)
-  whole = model.cheapest_price(sale.order, sale.promotions) + whole_tax + (sale.delivery else 0)
-  var notes = List<Text>()
-  if whole != sale.paid {
-    notes.push("Note: the whole order prices at {whole}, but {sale.paid} was paid.")
-  }
-
-  if whole_tax != tax_paid {
-    notes.push("Note: the whole order's tax comes to {whole_tax}, but {tax_paid} was charged.")
-  }
-
-  expect sections.flat_map(section => section).filter(line => line.contains("whole order")) == notes
-  expect run.stdout.contains("Note: the kept items cost more") == (price + delivery > sale.paid)
-  expect run.stdout.contains("Note: the earlier refunds come to more") == (held.money > due.money)
-  expect doubts_in(run.stdout) == expected_doubts(sale, held)
-
-  has_entry = arguments != "-" or held != due
+  has_entry = arguments != "-" or held != figures.due
   expect run.stdout.contains("add this to the sale's") == has_entry
   if has_entry { sale.entries.push(sections[sections.size - 1][1]) }
-  held = due
+  held = figures.due
+  make_mistakes(edit sale, edit held, edit rng)
+}
 
-  // Now and then, a clerk hands out too much, or books too much of it as tax.
-  if rng.chance(0.3) {
-    extra = Held { money: Money(rng.below(3)), tax: Money(rng.below(3)) }
-    sale.entries.push("\{\"items\": [], \"refunded\": {extra.money}, \"tax\": {extra.tax}}")
-    held = Held { money: due.money + extra.money, tax: due.tax + extra.tax }
+// Now and then, a clerk hands out too much. In a taxed sale, they may also book too much of it as
+// tax, or record a visit without its tax.
+fn make_mistakes(edit sale: SaleFile, edit held: WithTax, edit rng: random.Rng) {
+  if sale.tax_paid is none {
+    if rng.chance(0.2) {
+      extra = Money.units(rng.between(1, 500))
+      sale.entries.push("\{\"items\": [], \"refunded\": {extra}}")
+      held.money += extra
+    }
+
+    return
   }
 
-  // Or records a visit without its tax.
+  if rng.chance(0.3) {
+    extra = WithTax { money: Money(rng.below(3)), tax: Money(rng.below(3)) }
+    sale.entries.push("\{\"items\": [], \"refunded\": {extra.money}, \"tax\": {extra.tax}}")
+    held = WithTax { money: held.money + extra.money, tax: held.tax + extra.tax }
+  }
+
   if rng.chance(0.1) { sale.entries.push(`{"items": [], "refunded": 0}`) }
+}
+
+// Checks every visit until all is back, and one more, without a delivery and then with one.
+fn return_everything(in_store: SaleFile, edit rng: random.Rng) {
+  scenarios.run(main.main, autostart: false, () => {
+    for is_delivered in [false, true] {
+      var sale = copy in_store, kept = copy in_store.order, held = WithTax {}
+      if is_delivered { sale.add_random_delivery(edit rng) }
+      while kept.any(line => line.quantity > 0) { visit(edit sale, edit kept, edit held, edit rng) }
+      visit(edit sale, edit kept, edit held, edit rng)
+    }
+  })
+}
+
+test "every statement on the way to a full return agrees with the model" (seed: u64)
+    with scenarios {
+  var rng = random.new(seed)
+  order = model.random_order(edit rng)
+  promotions = model.random_promotions(edit rng)
+  paid = if rng.chance(0.7) {
+    model.cheapest_price(order, promotions)
+  } else {
+    Money.units(rng.below(5000))
+  }
+
+  return_everything(SaleFile { order, paid, promotions, entries: [] }, edit rng)
 }
 
 test "every statement of a taxed sale agrees with the models" (seed: u64) with scenarios {
@@ -327,17 +322,7 @@ test "every statement of a taxed sale agrees with the models" (seed: u64) with s
   in_store.paid = tax_paid
     + if rng.chance(0.7) { model.cheapest_price(order, promotions) } else { Money(rng.below(50)) }
 
-  scenarios.run(main.main, autostart: false, () => {
-    for is_delivered in [false, true] {
-      var sale = copy in_store, kept = copy order, held = Held {}
-      if is_delivered { sale.add_random_delivery(edit rng) }
-      while kept.any(line => line.quantity > 0) {
-        taxed_visit(edit sale, edit kept, edit held, edit rng)
-      }
-
-      taxed_visit(edit sale, edit kept, edit held, edit rng)
-    }
-  })
+  return_everything(in_store, edit rng)
 }
 
 // Now and then, one of these wasn't bought, or is more than was bought.
