@@ -6,7 +6,7 @@ import ./money { Amount, Money }
 import ./order { Line, Quantity }
 import ./promotions { Part, Parts, Promotion }
 import ./rules {
-  cents_saved, copies, free_cents, has_dearest_first, is_listed, keeps_the_rules, sets_in, share_of,
+  cents_saved, copies, free_cents, has_dearest_first, is_listed, keeps_the_rules, sets_in, picks_of,
   stands_for, unit_prices, units_for_part, units_from_line,
 }
 

@@ -1,4 +1,8 @@
 // Deals that have no line in common can be searched apart, each with only its own lines.
+//
+// A group lies within one of the sections in sections.stet, and is often smaller: a line with no
+// units links nothing here, and nor does a deal that the basket is too small for. That makes the
+// search cheaper than it would be by sections, but the groups change as items come back.
 import graph { UnionFind }
 import ./contenders { Contender }
 import ./order { Line }

@@ -10,7 +10,7 @@ import ./plans { Found, best_plan }
 import ./promotions { Promotion, Selection }
 import ./rules {
   are_whole_sets, cents_saved, cents_saved_by, has_dearest_first, is_listed, keeps_the_rules,
-  sets_in, share_of, unit_prices, units_for_part,
+  sets_in, picks_of, unit_prices, units_for_part,
 }
 
 pub data Pricing {
@@ -130,8 +130,8 @@ pub fn price_by(
 spec fn is_earned_deal(applied: Applied, plan: [Pick], lines: [Line], deals: [Deal]) -> Bool {
   applied.saving > 0 and applied.times > 0 and any at, deal in deals {
     applied.promotion == deal.promotion
-      and applied.times == sets_in(share_of(plan, at), deal)
-      and applied.saving.units == cents_saved(share_of(plan, at), deal, lines)
+      and applied.times == sets_in(picks_of(plan, at), deal)
+      and applied.saving.units == cents_saved(picks_of(plan, at), deal, lines)
   }
 }
 
@@ -163,7 +163,7 @@ fn applied_deals(plan: [Pick], lines: [Line], deals: [Deal]) -> List<Applied> {
   var applied = List<Applied>()
   for at, deal in deals {
     invariant applied.sum(each => each.saving.units)
-      == range_list(0, at).sum(each => cents_saved(share_of(plan, each), deals[each], lines))
+      == range_list(0, at).sum(each => cents_saved(picks_of(plan, each), deals[each], lines))
     invariant every each in applied { is_earned_deal(each, plan, lines, deals) }
     invariant every each in applied {
       any earlier in 0..at { deals[earlier].promotion == each.promotion }
@@ -172,7 +172,7 @@ fn applied_deals(plan: [Pick], lines: [Line], deals: [Deal]) -> List<Applied> {
     invariant applied.all_distinct(each => each.promotion)
 
     picks = plan.filter(pick => pick.deal == at)
-    prove picks == share_of(plan, at)
+    prove picks == picks_of(plan, at)
     saving: Amount = deal.saving(picks, lines)
     if saving > 0 {
       proof no_saving_without_a_set(plan, lines, deals, at)

@@ -59,7 +59,7 @@ pub fn Promotion.discount(self, shelf: Amount, subtotal: Amount) -> Amount {
   // Nobody gets a discount without spending above its threshold.
   claim if result > 0 {
     (self is :amount_off(flat) and shelf > flat.above)
-      or (self is :percent_off(share) and shelf > share.above)
+      or (self is :percent_off(percentage) and shelf > percentage.above)
   }
 
   // An amount off is taken in full, unless there's less than that left to pay.

@@ -18,7 +18,7 @@ pub spec fn stands_for(deal: Deal, promotion: Promotion) -> Bool {
 pub spec fn keeps_the_rules(plan: [Pick], basket: [Line], deals: [Deal]) -> Bool {
   every pick in plan { is_listed(pick, basket, deals) }
     and every at, line in basket { units_from_line(plan, at) <= line.quantity }
-    and every at, deal in deals { are_whole_sets(share_of(plan, at), deal) }
+    and every at, deal in deals { are_whole_sets(picks_of(plan, at), deal) }
 }
 
 // Whether the pick's product is one that its part of its deal lists.
@@ -30,7 +30,7 @@ pub spec fn is_listed(pick: Pick, basket: [Line], deals: [Deal]) -> Bool {
 }
 
 // One deal's picks.
-pub spec fn share_of(plan: [Pick], deal: Int) -> [Pick] { plan.filter(pick => pick.deal == deal) }
+pub spec fn picks_of(plan: [Pick], deal: Int) -> [Pick] { plan.filter(pick => pick.deal == deal) }
 
 pub spec fn units_from_line(picks: [Pick], line: Int) -> Int {
   picks.sum(pick => if pick.line == line { pick.count } else { 0 })
@@ -82,5 +82,5 @@ pub spec fn has_dearest_first(basket: [Line]) -> Bool {
 
 // What all the deals save together, in cents.
 pub spec fn cents_saved_by(plan: [Pick], basket: [Line], deals: [Deal]) -> Int {
-  range_list(0, deals.size).sum(at => cents_saved(share_of(plan, at), deals[at], basket))
+  range_list(0, deals.size).sum(at => cents_saved(picks_of(plan, at), deals[at], basket))
 }

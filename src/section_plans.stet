@@ -6,7 +6,7 @@ import ./order { Line }
 import ./plans { best_plan, steps_to_check }
 import ./pricing { Pricing }
 import ./promotions { Selection }
-import ./rules { cents_saved, has_dearest_first, share_of }
+import ./rules { cents_saved, has_dearest_first, picks_of }
 import ./sections { Section }
 
 // The units that one deal takes, and what that saves. Positions are those of the whole basket.
@@ -54,7 +54,7 @@ pub fn section_plan_in(
 ) -> SectionPlan {
   proved require has_dearest_first(pricing.lines)
   proved require every deal: Size {
-    (picks_by_deal.get(deal) else []) == share_of(pricing.plan, deal)
+    (picks_by_deal.get(deal) else []) == picks_of(pricing.plan, deal)
   }
 
   claim result.adds_up(pricing.lines, pricing.deals)
@@ -65,7 +65,7 @@ pub fn section_plan_in(
 
 pub spec fn cents_saved_in(section: Section, pricing: Pricing) -> Int {
   section.deals.sum(at => if pricing.deals.get(at) is some(deal) {
-    cents_saved(share_of(pricing.plan, at), deal, pricing.lines)
+    cents_saved(picks_of(pricing.plan, at), deal, pricing.lines)
   } else {
     0
   })

@@ -1,5 +1,9 @@
 // Products are in one section if deals link them, directly or through other products. That doesn't
-// go by their quantities, so a sale has the same sections whatever comes back.
+// go by their quantities, so a sale has the same sections whatever comes back, and ties.stet can
+// compare each one with what it was at purchase.
+//
+// groups.stet links lines by deals too, but only for the search of one basket. Its groups wouldn't
+// do here, since a return can split them.
 import graph { UnionFind }
 import ./deals { Deal }
 import ./order { Line }

@@ -1,4 +1,4 @@
-// What the clerk sees.
+// What the clerk sees: blocks of text, with a blank line between them.
 import json
 import unicode
 import ./money { Money }
@@ -9,32 +9,32 @@ import ./settlement { Settlement }
 import ./tax { Levy, total_tax }
 
 pub fn statement(sale: Sale, returning: [Item], settlement: Settlement) -> Text {
-  // No section whose figures are proved below is left out.
+  // No block whose figures are proved below is left out.
   claim result.starts_with(
-    kept_section(settlement.kept)
+    kept_block(settlement.kept)
       + "\n"
-      + deals_section(sale, settlement)
-      + set_apart(tax_section(settlement))
+      + deals_block(sale, settlement)
+      + set_apart(tax_block(settlement))
       + "\n"
-      + totals_section(sale, settlement)
+      + totals_block(sale, settlement)
   )
-  claim result.ends_with(record_section(returning, settlement))
+  claim result.ends_with(record_block(returning, settlement))
 
-  kept_section(settlement.kept)
+  kept_block(settlement.kept)
     + "\n"
-    + deals_section(sale, settlement)
-    + set_apart(tax_section(settlement))
+    + deals_block(sale, settlement)
+    + set_apart(tax_block(settlement))
     + "\n"
-    + totals_section(sale, settlement)
-    + set_apart(notes_section(sale, settlement))
-    + set_apart(record_section(returning, settlement))
+    + totals_block(sale, settlement)
+    + set_apart(notes_block(sale, settlement))
+    + set_apart(record_block(returning, settlement))
 }
 
-fn set_apart(section: Str) -> Text {
-  if section.is_empty() { "" } else { "\n{section}" }
+fn set_apart(block: Str) -> Text {
+  if block.is_empty() { "" } else { "\n{block}" }
 }
 
-fn kept_section(kept: [Line]) -> Text {
+fn kept_block(kept: [Line]) -> Text {
   var rows = List<List<Text>>()
   for line in kept {
     if line.quantity == 0 { continue }
@@ -63,7 +63,7 @@ test "a very long name doesn't pad thousands of other rows" {
   expect named_table(rows, []) == "{rows[0][0]}  1\n" + "a  1\n".repeat(4_999)
 }
 
-fn deals_section(sale: Sale, settlement: Settlement) -> Text {
+fn deals_block(sale: Sale, settlement: Settlement) -> Text {
   spec expected = deal_rows(sale, settlement)
   claim result == if expected.is_empty() { "Deals: none\n" } else { deals_table(expected) }
 
@@ -165,7 +165,7 @@ test outcome {
   0, 1 => "new"
 }
 
-fn tax_section(settlement: Settlement) -> Text {
+fn tax_block(settlement: Settlement) -> Text {
   tax = settlement.tax else return ""
   if tax.levies.is_empty() { return "Tax: none\n" }
   heading: List<List<Text>> = [["Tax:", "Taxable", "Tax"]]
@@ -176,7 +176,7 @@ fn levy_row(levy: Levy) -> List<Text> {
   ["  {levy.rate.text().without_trailing_zeros()}%", "{levy.taxable}", "{levy.tax}"]
 }
 
-fn totals_section(sale: Sale, settlement: Settlement) -> Text {
+fn totals_block(sale: Sale, settlement: Settlement) -> Text {
   spec due = settlement.total_refund
   spec earlier = settlement.refunded_earlier
 
@@ -266,7 +266,7 @@ fn total_row(label: Str, amount: Money, tax: Money?) -> List<Text> {
   [label, "{amount}", "{tax else 0}"]
 }
 
-fn notes_section(sale: Sale, settlement: Settlement) -> Text {
+fn notes_block(sale: Sale, settlement: Settlement) -> Text {
   notes = notes_on_payment(sale, settlement)
     + notes_on_refund(sale, settlement)
     + notes_on_visits(sale, settlement)
@@ -329,7 +329,7 @@ fn notes_on_visits(sale: Sale, settlement: Settlement) -> List<Text> {
 }
 
 // The entry that the next visit needs in the sale file, unless there's nothing to record.
-fn record_section(returning: [Item], settlement: Settlement) -> Text {
+fn record_block(returning: [Item], settlement: Settlement) -> Text {
   claim if returning.is_empty()
       and settlement.total_refund == settlement.refunded_earlier
       and settlement.tax?.total_refund == settlement.tax?.refunded_earlier {

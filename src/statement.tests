@@ -90,7 +90,7 @@ test "the notes on earlier visits come last, once each" {
   untaxed = Visit { items: [], refunded: 10 }
   returns = [untaxed, Visit { items: [], refunded: 1.61, tax: 1.61 }, untaxed]
   sale = Sale { order: [taxed(8, "bulb", 10, 2)], paid: 21.60, tax_paid: 1.60, returns }
-  expect notes_section(sale, settle(sale, [])) == """
+  expect notes_block(sale, settle(sale, [])) == """
     Note: the earlier refunds come to more than the total refund that's now due.
     Note: an earlier visit has no "tax", so its tax is counted as 0.00.
     Note: the earlier refunds come to 21.61, but only 21.60 was paid.

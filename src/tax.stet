@@ -11,7 +11,7 @@ import ./order { Line, Quantity, Rate }
 import ./portions { Portion, after_saving, has_highest_first, none_is_negative, total_of }
 import ./pricing { Pricing }
 import ./rules {
-  cents_saved, copies, free_cents, has_dearest_first, share_of, unit_prices, units_from_line,
+  cents_saved, copies, free_cents, has_dearest_first, picks_of, unit_prices, units_from_line,
 }
 
 // One for each rate that the basket's items have, with the highest first.
@@ -60,7 +60,7 @@ fn taxable_portions(pricing: Pricing) -> List<Portion> {
           0
         })
         - range_list(0, at).sum(
-          each => cents_saved(share_of(pricing.plan, each), pricing.deals[each], pricing.lines)
+          each => cents_saved(picks_of(pricing.plan, each), pricing.deals[each], pricing.lines)
         )
 
     proof shelf_cents_of_deal(pricing.plan, pricing.lines, at)

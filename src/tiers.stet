@@ -7,8 +7,8 @@
 import ./contenders { Contender }
 import ./order { Line, Quantity }
 
-// What a whole set from one line saves, in cents.
-data Rate { deal: Size, set_size: Quantity, saving: i128 }
+// A deal's set that's all from one line, and what it saves in cents.
+data WholeSet { deal: Size, set_size: Quantity, saving: i128 }
 
 // Lowers the most units that each deal need try of the lines that it doesn't lead.
 pub fn limit_weaker_tiers(edit contenders: [Contender], basket: [Line]) {
@@ -26,29 +26,29 @@ pub fn limit_weaker_tiers(edit contenders: [Contender], basket: [Line]) {
 }
 
 // Of deals that tie, the first leads.
-fn leaders_by_line(contenders: [Contender], basket: [Line]) -> List<Rate?> {
-  var leaders: List<Rate?> = List.filled(basket.size, none)
+fn leaders_by_line(contenders: [Contender], basket: [Line]) -> List<WholeSet?> {
+  var leaders: List<WholeSet?> = List.filled(basket.size, none)
   for contender in contenders {
     [part] = contender.parts else continue
     for source in part.sources {
-      rate = rate_of(contender, part.quantity, basket[source.line])
+      whole_set = whole_set_of(contender, part.quantity, basket[source.line])
       if leaders[source.line] is some(best)
-          and rate.saving * best.set_size <= best.saving * rate.set_size {
+          and whole_set.saving * best.set_size <= best.saving * whole_set.set_size {
         continue
       }
 
-      leaders[source.line] = rate
+      leaders[source.line] = whole_set
     }
   }
 
   leaders
 }
 
-fn rate_of(contender: Contender, set_size: Quantity, line: Line) -> Rate {
+fn whole_set_of(contender: Contender, set_size: Quantity, line: Line) -> WholeSet {
   saving = match contender.charge {
     :fixed(price) => i128(line.price.units) * set_size - price.units
     :dearest(pay_for) => i128(line.price.units) * (set_size - pay_for)
   }
 
-  Rate { deal: contender.deal, set_size, saving }
+  WholeSet { deal: contender.deal, set_size, saving }
 }

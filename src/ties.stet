@@ -14,7 +14,7 @@ import ./plans { Found, steps_to_check }
 import ./pricing { Pricing, dearest_first, price_by }
 import ./promotions { Promotion, Selection }
 import ./purchase { Purchase, used_in }
-import ./rules { cents_saved, has_dearest_first, share_of }
+import ./rules { cents_saved, has_dearest_first, picks_of }
 import ./section_plans {
   SectionPlan, best_section_plan, cents_saved_in, search_section, section_plan_in,
 }
@@ -174,7 +174,7 @@ fn favor_deals(
 
 fn joined(picks_by_deal: [List<Pick>]) -> List<Pick> {
   proved require are_grouped_by_deal(picks_by_deal)
-  claim every at, picks in picks_by_deal { share_of(result, at) == picks } by {
+  claim every at, picks in picks_by_deal { picks_of(result, at) == picks } by {
     joined_picks(picks_by_deal, at)
   }
 

@@ -69,27 +69,27 @@ fn terms_of(promotion: Promotion) -> Text {
 
 fn skus_member(skus: [Text]) -> Text { "\"skus\": [{skus.map(sku => "\"{sku}\"").join(",")}]" }
 
-// The statement's sections, as lines with one space between their words.
-fn sections_of(statement: Str) -> List<List<Text>> {
+// The statement's blocks, as lines with one space between their words.
+fn blocks_of(statement: Str) -> List<List<Text>> {
   statement.split_text("\n\n")
-    .map(section => section.lines().map(line => line.words().list().join(" ")))
+    .map(block => block.lines().map(line => line.words().list().join(" ")))
 }
 
 fn shelf_price(lines: [Line]) -> Money { lines.sum(line => line.price * line.quantity) }
 
-fn expect_kept(section: [Text], kept: [Line]) {
+fn expect_kept(block: [Text], kept: [Line]) {
   rows = kept
     .filter(line => line.quantity > 0)
     .map(line => "{line.sku} {line.quantity} x {line.price} {line.price * line.quantity}")
-  expect section[0] == if rows.is_empty() { "Kept: nothing" } else { "Kept:" }
-  expect section[1..] == rows
+  expect block[0] == if rows.is_empty() { "Kept: nothing" } else { "Kept:" }
+  expect block[1..] == rows
 }
 
 // When combinations tie, the model can't say which is shown. So this checks that each column adds
 // up to the model's saving, and that each row is one that its own promotion could give.
-fn expect_deals(section: [Text], sale: SaleFile, kept: [Line]) {
+fn expect_deals(block: [Text], sale: SaleFile, kept: [Line]) {
   var saved_before: Money = 0, saved_now: Money = 0, last_shown = -1
-  for row in section[1..] {
+  for row in block[1..] {
     words = row.words().list()
     at = number(words[0].trim_prefix("#"))
     expect at > last_shown
@@ -105,8 +105,8 @@ fn expect_deals(section: [Text], sale: SaleFile, kept: [Line]) {
     saved_now += money(now)
   }
 
-  expect section[0]
-    == if section.size == 1 {
+  expect block[0]
+    == if block.size == 1 {
       "Deals: none"
     } else {
       "Deals: Outcome Times Saved at purchase Saves now"
@@ -154,9 +154,9 @@ fn levies_for(sale: SaleFile, kept: [Line]) -> List<Levy> {
 
 fn tax_for(sale: SaleFile, kept: [Line]) -> Money { levies_for(sale, kept).sum(levy => levy.tax) }
 
-fn expect_levies(section: [Text], levies: [Levy]) {
-  expect section[0] == if levies.is_empty() { "Tax: none" } else { "Tax: Taxable Tax" }
-  expect section[1..]
+fn expect_levies(block: [Text], levies: [Levy]) {
+  expect block[0] == if levies.is_empty() { "Tax: none" } else { "Tax: Taxable Tax" }
+  expect block[1..]
     == levies.map(levy => "{F64(levy.rate.units) / 1000}% {levy.taxable} {levy.tax}")
 }
 
@@ -245,20 +245,20 @@ fn visit(edit sale: SaleFile, edit kept: List<Line>, edit held: WithTax, edit rn
   arguments = bring_some_back(edit kept, edit rng)
   run = run_command(arguments, input: sale.text())
   expect run.exit_code == 0 and run.stderr == ""
-  sections = sections_of(run.stdout)
-  expect_kept(sections[0], kept)
-  expect_deals(sections[1], sale, kept)
+  blocks = blocks_of(run.stdout)
+  expect_kept(blocks[0], kept)
+  expect_deals(blocks[1], sale, kept)
   is_taxed = sale.tax_paid is not none
-  if is_taxed { expect_levies(sections[2], levies_for(sale, kept)) }
+  if is_taxed { expect_levies(blocks[2], levies_for(sale, kept)) }
 
   figures = Figures(sale, kept, held)
-  expect sections[if is_taxed { 3 } else { 2 }] == expected_totals(sale, figures)
-  notes = sections.flat_map(section => section).filter(line => line.contains("Note:"))
+  expect blocks[if is_taxed { 3 } else { 2 }] == expected_totals(sale, figures)
+  notes = blocks.flat_map(block => block).filter(line => line.contains("Note:"))
   expect notes == expected_notes(sale, figures)
 
   has_entry = arguments != "-" or held != figures.due
   expect run.stdout.contains("add this to the sale's") == has_entry
-  if has_entry { sale.entries.push(sections[sections.size - 1][1]) }
+  if has_entry { sale.entries.push(blocks[blocks.size - 1][1]) }
   held = figures.due
   make_mistakes(edit sale, edit held, edit rng)
 }

@@ -4,7 +4,7 @@ part of pricing
 proof fn no_saving_without_a_set(plan: [Pick], lines: [Line], deals: [Deal], at: Size) {
   require keeps_the_rules(plan, lines, deals), at < deals.size
 
-  spec picks = share_of(plan, at)
+  spec picks = picks_of(plan, at)
   claim sets_in(picks, deals[at]) > 0 or cents_saved(picks, deals[at], lines) == 0
 
   if picks.first() is some(pick) {

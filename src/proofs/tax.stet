@@ -20,7 +20,7 @@ proof fn shelf_cents_of_line(plan: [Pick], lines: [Line], at: Size) {
 proof fn shelf_cents_of_deal(plan: [Pick], lines: [Line], at: Size) {
   claim plan.sum(pick => if pick.deal >= at { shelf_cents(pick, lines) } else { 0 })
     == plan.sum(pick => if pick.deal >= at + 1 { shelf_cents(pick, lines) } else { 0 })
-      + share_of(plan, at).sum(pick => shelf_cents(pick, lines))
+      + picks_of(plan, at).sum(pick => shelf_cents(pick, lines))
 
   if plan.size > 0 { shelf_cents_of_deal(plan[..plan.size - 1], lines, at) }
 }

@@ -28,7 +28,7 @@ spec fn has_no_new_deal(
 
 spec fn saves_by_no_new_deal(plan: [Pick], purchase: Purchase, cheapest: Pricing) -> Bool {
   every at, deal in cheapest.deals {
-    purchase.used.has(deal.promotion) or cents_saved(share_of(plan, at), deal, cheapest.lines) <= 0
+    purchase.used.has(deal.promotion) or cents_saved(picks_of(plan, at), deal, cheapest.lines) <= 0
   }
 }
 
@@ -55,7 +55,7 @@ proof fn no_picks_save_nothing(deals: [Deal], lines: [Line]) {
 proof fn joined_picks(picks_by_deal: [List<Pick>], deal: Int) {
   require are_grouped_by_deal(picks_by_deal)
 
-  claim share_of(picks_by_deal.flat_map(picks => picks), deal)
+  claim picks_of(picks_by_deal.flat_map(picks => picks), deal)
     == if 0 <= deal < picks_by_deal.size { picks_by_deal[deal] } else { [] }
 
   if picks_by_deal.size > 0 { joined_picks(picks_by_deal[..picks_by_deal.size - 1], deal) }
