@@ -3,12 +3,12 @@ import ./contenders { contenders_among }
 import ./deals { deals_among }
 import ./groups { rival_groups }
 import ./order { Count }
-import ./samples { line, multi_buy }
+import ./samples { line, multi_buy, skus_of }
 
 // A group with a line for each quantity, and this many deals on all of them.
 fn group_with(quantities: [Count], deals: Int) -> Group {
   basket = List.filled_by(quantities.size, at => line("p{at}", 1, quantities[at]))
-  promotions = List.filled(deals, multi_buy(basket.map(each => each.sku), 2, pay_for: 1))
+  promotions = List.filled(deals, multi_buy(skus_of(basket), 2, pay_for: 1))
   rival_groups(contenders_among(deals_among(promotions), basket), basket)[0]
 }
 

@@ -5,7 +5,7 @@ import ./model { after_best_discount }
 import ./money { Money }
 import ./order { Line, Sku }
 import ./promotions { Hundredths, Promotion }
-import ./samples { amount_off, any_of, bundle, line, multi_buy, percent_off }
+import ./samples { amount_off, any_of, bundle, line, multi_buy, percent_off, skus_of, some_of }
 
 // One set that earns a deal: how many units of each line it has, and what it costs.
 data Offer { counts: List<Int>, cents: Int }
@@ -133,22 +133,17 @@ pub fn random_rivals(edit rng: random.Rng, order: [Line]) -> List<Promotion> {
 fn random_deal(edit rng: random.Rng, order: [Line]) -> Promotion {
   if rng.chance(0.5) {
     buy = rng.between(2, 7)
-    skus = some_lines(edit rng, order).map(each => each.sku)
+    skus = skus_of(some_of(order, edit rng, at_most: 3))
     return multi_buy(skus, buy, pay_for: rng.between(buy / 2, buy - 1))
   }
 
   var shelf = 0
   parts = List.filled_by(rng.between(1, 3), _ => {
-    lines = some_lines(edit rng, order)
+    lines = some_of(order, edit rng, at_most: 3)
     quantity = rng.between(1, 3)
     shelf += lines[0].price.units * quantity
-    any_of(lines.map(each => each.sku), quantity)
+    any_of(skus_of(lines), quantity)
   })
 
   bundle(Money.units(shelf * rng.between(12, 19) / 20), parts)
-}
-
-fn some_lines(edit rng: random.Rng, order: [Line]) -> List<Line> {
-  count = rng.between(1, min(order.size, 3))
-  rng.sample(order, count)
 }

@@ -3,7 +3,7 @@ import random
 import ./money { Money }
 import ./order { Line, Sku }
 import ./promotions { Hundredths, Part, Promotion }
-import ./samples { amount_off, any_of, bundle, line, multi_buy, percent_off }
+import ./samples { amount_off, any_of, bundle, line, multi_buy, percent_off, some_of }
 
 data Unit { sku: Text, cents: Int }
 
@@ -103,21 +103,16 @@ fn random_promotion(edit rng: random.Rng) -> Promotion {
   match rng.below(8) {
     0..=2 => {
       buy = rng.between(2, 5)
-      multi_buy(random_skus(edit rng), buy, pay_for: rng.between(1, buy - 1))
+      multi_buy(some_of(skus, edit rng), buy, pay_for: rng.between(1, buy - 1))
     }
     3..=5 => {
       parts =
-        List.filled_by(rng.between(1, 3), _ => any_of(random_skus(edit rng), rng.between(1, 2)))
+        List.filled_by(rng.between(1, 3), _ => any_of(some_of(skus, edit rng), rng.between(1, 2)))
       bundle(random_price(edit rng, 12), parts)
     }
     6 => amount_off(random_price(edit rng, 10), above: random_price(edit rng, 25))
     else => percent_off(Hundredths.units(rng.between(0, 10_000)), above: random_price(edit rng, 25))
   }
-}
-
-fn random_skus(edit rng: random.Rng) -> List<Sku> {
-  count = rng.between(1, skus.size)
-  rng.sample(skus, count)
 }
 
 fn random_price(edit rng: random.Rng, most: Int) -> Money {

@@ -1,11 +1,11 @@
 // Receipts that are put together from sections, each of which is compared with itself alone.
 import random
 import ./money { Money }
-import ./order { Item, Line, Sku }
+import ./order { Item, Line }
 import ./pricing { Pricing, price }
 import ./promotions { Promotion }
 import ./sale { Sale }
-import ./samples { any_of, bundle, deal_for, line, multi_buy }
+import ./samples { any_of, bundle, deal_for, line, multi_buy, skus_of, some_of }
 import ./settlement { Settlement, settle }
 
 // Some products and their deals: one section, or a receipt with several.
@@ -28,25 +28,20 @@ fn random_section(edit rng: random.Rng, most_each: Int) -> Goods {
 }
 
 fn random_deal(edit rng: random.Rng, order: [Line]) -> Promotion {
+  skus = skus_of(order)
   if rng.chance(0.4) {
     buy = rng.between(2, 4)
-    return multi_buy(some_skus(edit rng, order), buy, pay_for: rng.between(1, buy - 1))
+    return multi_buy(some_of(skus, edit rng), buy, pay_for: rng.between(1, buy - 1))
   }
 
-  parts =
-    List.filled_by(rng.between(1, 2), _ => any_of(some_skus(edit rng, order), rng.between(1, 2)))
+  parts = List.filled_by(rng.between(1, 2), _ => any_of(some_of(skus, edit rng), rng.between(1, 2)))
   bundle(Money(5 * rng.between(1, parts.sum(part => Int(part.quantity)))), parts)
-}
-
-fn some_skus(edit rng: random.Rng, order: [Line]) -> List<Sku> {
-  count = rng.between(1, order.size)
-  rng.sample(order, count).map(each => each.sku)
 }
 
 // Many products under two multi-buys, which the search finds easy and the linear program doesn't.
 fn random_books(edit rng: random.Rng) -> Goods {
   order = List.filled_by(rng.between(20, 30), at => line("p{at}", Money(10 + at)))
-  skus = order.map(each => each.sku)
+  skus = skus_of(order)
   Goods { order, deals: [multi_buy(skus, 4, pay_for: 3), multi_buy(skus, 6, pay_for: 4)] }
 }
 

@@ -1,4 +1,5 @@
-// Short ways to write lines and promotions in tests.
+// Short ways to write lines and promotions in tests, and to draw a few products.
+import random
 import ./money { Amount }
 import ./order { Count, Line, Quantity, Rate, Sku }
 import ./promotions {
@@ -29,6 +30,14 @@ pub fn amount_off(amount: Amount, above: Amount) -> Promotion {
 
 pub fn percent_off(percent: Percent, above: Amount) -> Promotion {
   :percent_off(PercentOff { name: "{percent}% off", above, percent })
+}
+
+pub fn skus_of(lines: [Line]) -> List<Sku> { lines.map(each => each.sku) }
+
+// From one of the products up to all of them, or up to `at_most`, in any order.
+pub fn some_of<T: Copy>(products: [T], edit rng: random.Rng, at_most: Int? = none) -> List<T> {
+  count = rng.between(1, min(products.size, at_most else products.size))
+  rng.sample(products, count)
 }
 
 fn prefixed(prefix: Str, skus: [Sku]) -> List<Sku> { skus.map(sku => "{prefix}{sku}") }

@@ -4,10 +4,10 @@ import tasks
 import ./budget { max_steps }
 import ./bulk_model { PriceList }
 import ./money { Money }
-import ./order { Line, Quantity, Sku }
+import ./order { Line, Quantity }
 import ./pricing { price }
 import ./promotions { Part, Promotion }
-import ./samples { any_of, bundle, line, multi_buy }
+import ./samples { any_of, bundle, line, multi_buy, skus_of, some_of }
 
 // The test fails if pricing goes over these limits, which are far above what it should need.
 fn price_promptly(basket: [Line], promotions: [Promotion]) -> Money {
@@ -16,8 +16,6 @@ fn price_promptly(basket: [Line], promotions: [Promotion]) -> Money {
     () => price(basket, promotions).total,
   )
 }
-
-fn skus_of(lines: [Line]) -> List<Sku> { lines.map(each => each.sku) }
 
 // Products at 10.00, 11.00 and so on.
 fn products(prefix: Str, count: Int, each_of: Int) -> List<Line> {
@@ -138,11 +136,6 @@ fn random_bulk_order(edit rng: random.Rng) -> List<Line> {
   List.filled_by(rng.between(3, 6), at => {
     line("p{at}", Money.units(step * rng.between(1, most_steps)), rng.between(100, 999))
   })
-}
-
-fn some_of(order: [Line], edit rng: random.Rng) -> List<Line> {
-  count = rng.between(1, order.size)
-  rng.sample(order, count)
 }
 
 // A bundle is often at a price per unit that others have too.

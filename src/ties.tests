@@ -4,15 +4,16 @@ import ./money { Money }
 import ./order { Item }
 import ./pricing { price }
 import ./sale { Sale }
-import ./samples { amount_off, any_of, bundle, line, multi_buy, percent_off, taxed }
+import ./samples {
+  amount_off, any_of, bundle, line, multi_buy, percent_off, skus_of, some_of, taxed,
+}
 import ./settlement { settle }
 import ./tax_model
 
 // With so few amounts, promotions often tie. The large discounts can also hide a difference between
 // deals, by rounding it away or by taking the price down to nothing.
 fn close_rival(edit rng: random.Rng, order: [Line]) -> Promotion {
-  count = rng.between(1, order.size)
-  skus = rng.sample(order, count).map(each => each.sku)
+  skus = skus_of(some_of(order, edit rng))
   match rng.below(8) {
     0..=2 => multi_buy(skus, rng.between(2, 3), pay_for: 1)
     3..=5 => bundle(Money(5 * rng.between(1, 3)), [any_of(skus, rng.between(1, 3))])
