@@ -30,7 +30,7 @@ fn solved_price(order: [Line], promotions: [Promotion]) -> Money {
   model.after_best_discount(subtotal.units, shelf, promotions)
 }
 
-test "the program's price is the cheapest for up to nine units" (seed: u64) {
+test "the linear program's price is the cheapest for up to nine units" (seed: u64) {
   var rng = random.new(seed)
   for _ in 0..10 {
     order = model.random_order(edit rng)
@@ -39,7 +39,7 @@ test "the program's price is the cheapest for up to nine units" (seed: u64) {
   }
 }
 
-test "the program's price is the cheapest for many units" (seed: u64) {
+test "the linear program's price is the cheapest for many units" (seed: u64) {
   var rng = random.new(seed)
   (products, most_each) = [(1, 500), (2, 100), (3, 20), (4, 8), (6, 3)][rng.below(5)]
   var kept = bulk_model.random_order(edit rng, products, most_each)

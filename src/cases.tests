@@ -1,24 +1,11 @@
 // Sales that the owner sent in, with the statements that they should give.
 import server/scenarios
+import ./bulk_sales { clothes_deals, clothes_lines, coffee_deals, coffee_lines }
 import ./commands { expect_statement }
 
 test "a caterer's 361 units under two bundles are priced" with scenarios {
   sale = """
-    \{"order": [
-      \{"sku": "coffee", "price": 30.99, "quantity": 157},
-      \{"sku": "tea", "price": 24.99, "quantity": 69},
-      \{"sku": "mug", "price": 9.99, "quantity": 48},
-      \{"sku": "spoon", "price": 1.99, "quantity": 87}],
-     "paid": 5607.99,
-     "promotions": [
-      \{"type": "bundle", "name": "Mug set", "price": 37.92, "parts": [
-        \{"skus": ["mug"], "quantity": 1},
-        \{"skus": ["tea", "mug", "spoon", "coffee"], "quantity": 1},
-        \{"skus": ["tea", "coffee"], "quantity": 1}]},
-      \{"type": "bundle", "name": "Gift set", "price": 43.08, "parts": [
-        \{"skus": ["spoon"], "quantity": 1},
-        \{"skus": ["tea", "mug", "coffee"], "quantity": 2},
-        \{"skus": ["mug"], "quantity": 1}]}]}
+    \{"order": [{coffee_lines}], "paid": 5607.99, "promotions": [{coffee_deals}]}
     """
   expect_statement(
     sale,
@@ -48,22 +35,7 @@ test "a caterer's 361 units under two bundles are priced" with scenarios {
 
 test "a club's 634 units under two bundles and a multi-buy are priced" with scenarios {
   sale = """
-    \{"order": [
-      \{"sku": "cap", "price": 14.99, "quantity": 133},
-      \{"sku": "polo", "price": 25.99, "quantity": 14},
-      \{"sku": "tee", "price": 13.99, "quantity": 113},
-      \{"sku": "hoodie", "price": 26.99, "quantity": 374}],
-     "paid": 8513.97,
-     "promotions": [
-      \{"type": "bundle", "name": "Team kit", "price": 60.06, "parts": [
-        \{"skus": ["tee", "hoodie", "cap"], "quantity": 1},
-        \{"skus": ["cap", "polo", "hoodie"], "quantity": 1},
-        \{"skus": ["tee", "polo", "cap", "hoodie"], "quantity": 2}]},
-      \{"type": "bundle", "name": "Trio", "price": 55.32, "parts": [
-        \{"skus": ["tee", "hoodie", "polo", "cap"], "quantity": 1},
-        \{"skus": ["hoodie", "tee"], "quantity": 2}]},
-      \{"type": "multi_buy", "name": "4 for 3", "buy": 4, "pay_for": 3,
-        "skus": ["tee", "polo", "cap", "hoodie"]}]}
+    \{"order": [{clothes_lines}], "paid": 8513.97, "promotions": [{clothes_deals}]}
     """
   expect_statement(
     sale,

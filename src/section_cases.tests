@@ -1,5 +1,6 @@
 // Sales with several sections that the owner sent in, and the statements that they should give.
 import server/scenarios { run_command }
+import ./bulk_sales { clothes_deals, clothes_lines, coffee_deals, coffee_lines }
 import ./commands { expect_statement, with_sale }
 
 // Drinks in bulk, and a taxed grill that's in one deal with two untaxed hams.
@@ -98,29 +99,6 @@ test "returning drinks leaves a grill in its bundle" with scenarios {
   )
 }
 
-const coffee_deals = """
-  \{"type": "bundle", "name": "Mug set", "price": 37.92, "parts": [
-    \{"skus": ["mug"], "quantity": 1},
-    \{"skus": ["tea", "mug", "spoon", "coffee"], "quantity": 1},
-    \{"skus": ["tea", "coffee"], "quantity": 1}]},
-  \{"type": "bundle", "name": "Gift set", "price": 43.08, "parts": [
-    \{"skus": ["spoon"], "quantity": 1},
-    \{"skus": ["tea", "mug", "coffee"], "quantity": 2},
-    \{"skus": ["mug"], "quantity": 1}]}
-  """
-
-const clothes_deals = """
-  \{"type": "bundle", "name": "Team kit", "price": 60.06, "parts": [
-    \{"skus": ["tee", "hoodie", "cap"], "quantity": 1},
-    \{"skus": ["cap", "polo", "hoodie"], "quantity": 1},
-    \{"skus": ["tee", "polo", "cap", "hoodie"], "quantity": 2}]},
-  \{"type": "bundle", "name": "Trio", "price": 55.32, "parts": [
-    \{"skus": ["tee", "hoodie", "polo", "cap"], "quantity": 1},
-    \{"skus": ["hoodie", "tee"], "quantity": 2}]},
-  \{"type": "multi_buy", "name": "4 for 3", "buy": 4, "pay_for": 3,
-    "skus": ["tee", "polo", "cap", "hoodie"]}
-  """
-
 // There are 26 books, from book0 at 10.00 to book25 at 35.00.
 const book_count = 26
 
@@ -142,15 +120,9 @@ fn three_departments(deals: [Text]) -> Text {
   books = List.filled_by(book_count, at => "\{\"sku\": \"book{at}\", \"price\": {10 + at}.00}")
   """
     \{"order": [
-      \{"sku": "coffee", "price": 30.99, "quantity": 157},
-      \{"sku": "tea", "price": 24.99, "quantity": 69},
-      \{"sku": "mug", "price": 9.99, "quantity": 48},
-      \{"sku": "spoon", "price": 1.99, "quantity": 87},
+      {coffee_lines},
       {books.join(", ")},
-      \{"sku": "cap", "price": 14.99, "quantity": 133},
-      \{"sku": "polo", "price": 25.99, "quantity": 14},
-      \{"sku": "tee", "price": 13.99, "quantity": 113},
-      \{"sku": "hoodie", "price": 26.99, "quantity": 374}],
+      {clothes_lines}],
      "paid": 14534.96,
      "promotions": [{deals.join(", ")}]}
     """

@@ -112,7 +112,7 @@ sections() {
 END
 }
 
-# The ticket's coffee things, which cost 5607.99, 500 times over.
+# A caterer's order of 361 coffee things under two bundles, which costs 5607.99, 500 times over.
 sections 500 '
   {"sku": "coffee#", "price": 30.99, "quantity": 157}, {"sku": "tea#", "price": 24.99, "quantity": 69},
   {"sku": "mug#", "price": 9.99, "quantity": 48}, {"sku": "spoon#", "price": 1.99, "quantity": 87}' '
