@@ -50,23 +50,24 @@ fn all_returned(sale: Sale, returning: [Item]) -> List<Item> {
 
 // `limit` is the most steps that pricing one basket may take.
 pub fn settle(sale: Sale, returning: [Item], limit: Int = max_steps) -> Settlement {
+  spec returned = all_returned(sale, returning)
+  spec is_possible = can_return(sale.order, returned)
+  spec is_full_return = is_all_back(sale.order, returned)
+  spec earlier_refunds = sale.returns.sum(visit => visit.refunded)
+  spec earlier_tax = sale.returns.sum(visit => visit.tax else 0)
+
   // A return is refused if, and only if, it has items that the customer doesn't hold.
-  claim (fails ReturnError(_)) == not can_return(sale.order, all_returned(sale, returning))
+  claim (fails ReturnError(_)) == not is_possible
 
   // Otherwise only the kept items can stop a visit, and never the whole order.
-  claim if can_return(sale.order, all_returned(sale, returning)) {
-    succeeds
-      == (price(
-        kept_lines(sale.order, all_returned(sale, returning)),
-        sale.promotions,
-        limit,
-      ) returns _)
+  claim if is_possible {
+    succeeds == (price(kept_lines(sale.order, returned), sale.promotions, limit) returns _)
   }
 
   // The total refund is the payment less the price of what's kept and the delivery that's charged,
   // or nothing if those cost more.
   claim if succeeds {
-    result.kept == kept_lines(sale.order, all_returned(sale, returning))
+    result.kept == kept_lines(sale.order, returned)
       and price(result.kept, sale.promotions, limit) returns cheapest
       and result.pricing.total == cheapest.total
       and (result.pricing == cheapest
@@ -77,9 +78,7 @@ pub fn settle(sale: Sale, returning: [Item], limit: Int = max_steps) -> Settleme
   // The whole delivery is charged until everything is back, and then none of it is.
   claim if succeeds {
     if sale.delivery is some(delivery) {
-      result.delivery is some(charged)
-        and charged
-          == if is_all_back(sale.order, all_returned(sale, returning)) { 0 } else { delivery }
+      result.delivery is some(charged) and charged == if is_full_return { 0 } else { delivery }
     } else {
       result.delivery is none
     }
@@ -95,7 +94,7 @@ pub fn settle(sale: Sale, returning: [Item], limit: Int = max_steps) -> Settleme
         and tax.levies.sum(levy => levy.taxable) == result.pricing.total
         and result.kept_price() == result.pricing.total + total_tax(tax.levies)
         and tax.total_refund == min(max(tax_paid - total_tax(tax.levies), 0), result.total_refund)
-        and tax.refunded_earlier == sale.returns.sum(visit => visit.tax else 0)
+        and tax.refunded_earlier == earlier_tax
     } else {
       result.tax is none and result.kept_price() == result.pricing.total
     }
@@ -124,36 +123,31 @@ pub fn settle(sale: Sale, returning: [Item], limit: Int = max_steps) -> Settleme
 
   // This visit makes up the difference from what has changed hands, in either direction.
   claim if succeeds {
-    result.refunded_earlier == sale.returns.sum(visit => visit.refunded)
+    result.refunded_earlier == earlier_refunds
       and result.refunded_earlier + result.refund_now == result.total_refund
   }
 
   // Whatever happened on earlier visits, the store never ends up giving back more than it took,
   // and the customer never ends up paying more than they first did.
   claim if succeeds {
-    0 <= sale.returns.sum(visit => visit.refunded) + result.refund_now <= sale.paid
-      and result.refund_now <= sale.paid
+    0 <= earlier_refunds + result.refund_now <= sale.paid and result.refund_now <= sale.paid
   }
 
   // A customer who has brought everything back gets every cent back, however hard the order is.
-  claim if can_return(sale.order, all_returned(sale, returning))
-      and is_all_back(sale.order, all_returned(sale, returning)) {
-    succeeds and sale.returns.sum(visit => visit.refunded) + result.refund_now == sale.paid
+  claim if is_possible and is_full_return {
+    succeeds and earlier_refunds + result.refund_now == sale.paid
   }
 
   // A customer who still holds something never ends up with their delivery money back.
-  claim if succeeds and not is_all_back(sale.order, all_returned(sale, returning)) {
-    sale.returns.sum(visit => visit.refunded) + result.refund_now
-      <= sale.paid - (sale.delivery else 0)
+  claim if succeeds and not is_full_return {
+    earlier_refunds + result.refund_now <= sale.paid - (sale.delivery else 0)
   }
 
   // Nobody ends up with more tax back than they paid, and a full return gives back all of it.
   claim if succeeds and sale.tax_paid is some(tax_paid) {
     result.tax is some(tax)
-      and 0 <= sale.returns.sum(visit => visit.tax else 0) + tax.refund_now <= tax_paid
-      and if is_all_back(sale.order, all_returned(sale, returning)) {
-        sale.returns.sum(visit => visit.tax else 0) + tax.refund_now == tax_paid
-      }
+      and 0 <= earlier_tax + tax.refund_now <= tax_paid
+      and if is_full_return { earlier_tax + tax.refund_now == tax_paid }
   }
 
   kept = kept_lines(sale.order, all_returned(sale, returning))
