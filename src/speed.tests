@@ -156,11 +156,10 @@ fn random_bulk_deal(order: [Line], edit rng: random.Rng) -> Promotion {
 
 // No model can price these. But the cheapest price is never more than that of the same units bought
 // in two goes, and leaving out a few units tries the neighbors of the plan that was found.
-test "any bulk order under three or four deals is priced well within the limit" (seed: u64) {
+fn expect_bulk_order_priced(seed: u64, limit: Int) {
   var rng = random.new(seed)
   order = random_bulk_order(edit rng)
   deals = List.filled_by(rng.between(3, 4), _ => random_bulk_deal(order, edit rng))
-  limit = max_steps / 5
   few = order.map(each => Line { ..each, quantity: rng.between(0, 2) })
   rest = List.filled_by(order.size, at => {
     Line { ..order[at], quantity: order[at].quantity - few[at].quantity }
@@ -168,6 +167,16 @@ test "any bulk order under three or four deals is priced well within the limit" 
 
   expect price(order, deals, limit).total
     <= price(rest, deals, limit).total + PriceList(few, deals).cheapest_price(few)
+}
+
+// A rare order needs a little over a tenth of the limit. test/large.sh has the hardest so far.
+test "any bulk order under three or four deals is priced well within the limit" (seed: u64) {
+  expect_bulk_order_priced(seed, limit: max_steps / 5)
+}
+
+test "a fixed sample of those orders is priced within a tenth of the limit" {
+  set_time_limit(120s)
+  for seed in 0..500 { expect_bulk_order_priced(u64(seed), limit: max_steps / 10) }
 }
 
 // Each deal takes a quarter off, so very many plans nearly tie at each price. The expected prices
