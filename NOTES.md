@@ -36,9 +36,9 @@
   refund, and stays after a later visit has made up the tax.
 - An item that costs nothing still counts as kept. It gives its rate a row in the tax table, and
   keeps the whole delivery charged.
-- A promotion that didn't apply at purchase is only shown if the kept items would cost more with
-  just the purchase's promotions and the other new ones that are shown. One that saves nothing is
-  never shown as applied.
+- Unless the limit leaves the tie undecided, a "new" promotion is only shown if the kept items would
+  cost more with just the purchase's promotions and the other new ones that are shown.
+- A promotion that saves nothing isn't shown as applied.
 - If several combinations still tie, the same one is shown each time for the same sale and kept
   items. So when two of the purchase's own deals tie, sets can move from one to the other. Of
   threshold discounts that still tie, it's the first in the file.

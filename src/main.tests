@@ -7,6 +7,7 @@ import ./commands { with_sale }
 const shirts: Str = embed "../examples/shirts.json"
 const second_visit: Str = embed "../examples/second-visit.json"
 const taxed_sale: Str = embed "../examples/taxed.json"
+const readme: Str = embed "../README.md"
 const plain_sale = `{"order": [{"sku": "shirt", "price": 20, "quantity": 3}], "paid": 60}`
 
 fn failure(exit_code: u8, message: Str) -> CommandResult {
@@ -62,6 +63,24 @@ test "the third shirt was free, so bringing it back refunds nothing" with scenar
 
         """,
     }
+  })
+}
+
+// The lines of text as README.md sets them out in an example.
+fn indented(text: Str) -> Text {
+  text.lines().map(line => if line.is_empty() { "\n" } else { "    {line}\n" }).join("")
+}
+
+test "the example in README.md runs as shown" with scenarios {
+  with_sale(shirts, () => {
+    output = run_command("sale.json shirt=2").stdout
+    expect output.contains("REFUND NOW") and readme.contains(indented(output))
+    expect readme.contains(indented(shirts))
+
+    entry = output.lines().last() else panic("there's a statement")
+    updated = shirts.replace("  ]\n", "  ],\n  \"returns\": [\n  {entry}\n  ]\n")
+    expect readme.contains(indented(updated))
+    expect run_command("- shirt", input: updated).stdout.contains("REFUND NOW           20.00\n")
   })
 }
 
