@@ -41,6 +41,8 @@ fn discounts_among(used: [Size], promotions: [Promotion]) -> List<Discount> {
 
 // Whether a plan that leaves this subtotal ties.
 pub fn Goal.is_met(self, subtotal: Amount) -> Bool {
+  claim if reaches(self, subtotal) { result }
+
   @is_met_with(@at_purchase, subtotal) or @is_met_with(@in_cheapest, subtotal)
 }
 

@@ -216,14 +216,18 @@ fn settle_section(
       first.saving.units - shown.saving.units <= loss and shown.keeps_to(favored, cheapest.deals)
     }
   } by {
-    if best_section_plan(
-      section,
-      :only(favored),
-      cheapest.lines,
-      cheapest.deals,
-      limit,
-    ) returns alone {
+    prove identical(favored, purchase.deals_used_in(section, cheapest.deals))
+    if not first.keeps_to(favored, cheapest.deals)
+        and best_section_plan(
+          section,
+          :only(favored),
+          cheapest.lines,
+          cheapest.deals,
+          limit,
+        ) returns alone {
       prove first.saving.units - alone.saving.units <= loss
+      prove alone.keeps_to(favored, cheapest.deals)
+      prove shown == alone
     }
   }
 
