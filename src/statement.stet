@@ -85,6 +85,8 @@ fn deal_rows(sale: Sale, settlement: Settlement) -> List<List<Text>> {
   var rows = List<List<Text>>()
   for at, promotion in sale.promotions {
     invariant rows.size == shown_among(at, settlement).size
+
+    // Each row so far describes its own promotion.
     invariant every row, earlier in shown_among(at, settlement) {
       describes(rows[row], earlier, sale, settlement)
     }
