@@ -35,6 +35,9 @@ pub type Percent = Hundredths where 0 <= it <= 100
 pub type Selection = all | only(Set<Size>)
 
 pub fn Selection.has(self, promotion: Size) -> Bool {
+  // Nothing is left out unless a list of positions leaves it out.
+  claim result == not (self is :only(listed) and not listed.has(promotion))
+
   match self {
     :all => true
     :only(positions) => positions.has(promotion)
